@@ -1,0 +1,3 @@
+// Draws exponential and normal random numbers exactly, from the caller's random bits.
+
+pub module
