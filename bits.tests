@@ -1,0 +1,35 @@
+test "bytes that are fed follow those that are left" {
+  var bits = bits_of([0xab, 0xcd])
+  expect bits.run((edit tape) => tape.read(12)) == 0xabc
+  expect bits.run((edit tape) => tape.read(12)) fails OutOfBits {}
+  bits.feed([0xef])
+  expect bits.run((edit tape) => tape.read(12)) == 0xdef
+  expect bits.used() == 24
+}
+
+test "a generator's bytes are all used, in order, and then dropped" {
+  var bits = bits_from(random.new(1)), twin = random.new(1)
+  for chunk in twin.bytes(3 * min_refill_bytes).chunks(3) {
+    expected = (u64(chunk[0]) << 16) | (u64(chunk[1]) << 8) | u64(chunk[2])
+    expect bits.run((edit tape) => tape.read(24)) == expected
+    expect bits.tape.bytes.size < min_refill_bytes + 3
+  }
+}
+
+data Unplugged {}
+data Device { calls: Int = 0 }
+
+// Gives one byte at a time, and fails on its second call.
+Device is Source {
+  fn next_bytes(edit self, _wanted: Size) -> List<u8> fails Unplugged {
+    @calls += 1
+    if @calls == 2 { fail Unplugged {} }
+    [u8(@calls)]
+  }
+}
+
+test "a source's failure reaches the caller, and loses no bits" {
+  var bits = bits_from(Device {})
+  expect bits.run((edit tape) => tape.read(24)) fails Unplugged {}
+  expect bits.run((edit tape) => tape.read(24)) == 0x01_03_04
+}
