@@ -1,0 +1,126 @@
+// Integers of any size, which only use the heap if they don't fit in 128 bits.
+
+import big { Integer }
+import hint
+
+// A number is `large` only if it can't be `small`, so `==` compares values.
+pub type Wide = small(i128) | large(Integer)
+
+pub fn Wide.new(n: i128) -> Wide { :small(n) }
+
+pub fn Wide.from_big(take n: Integer) -> Wide {
+  if n.to_i128() is some(small) { :small(small) } else { :large(n) }
+}
+
+pub fn Wide.to_big(self) -> Integer {
+  match self {
+    :small(n) => Integer.from_i128(n)
+    :large(n) => n
+  }
+}
+
+pub inline fn Wide.to_int(self) -> Int? {
+  if self is :small(n) { Int.of(n) } else { none }
+}
+
+pub inline fn Wide.is_zero(self) -> Bool { self is :small(0) }
+
+pub inline fn Wide.is_negative(self) -> Bool {
+  match self {
+    :small(n) => n < 0
+    :large(n) => n.negative
+  }
+}
+
+// How many bits its magnitude has.
+pub inline fn Wide.bit_width(self) -> Int {
+  match self {
+    :small(n) => {
+      magnitude = if n < 0 { 0 -% n } else { n }
+      top = u64.wrap(magnitude >> 64)
+      if top == 0 { u64.wrap(magnitude).bit_width() } else { 64 + top.bit_width() }
+    }
+    :large(n) => n.magnitude.bit_length()
+  }
+}
+
+pub inline fn Wide.is_at_most(self, other: Wide) -> Bool {
+  if self is :small(a) and other is :small(b) { return a <= b }
+  large_is_at_most(self, other)
+}
+
+pub inline fn Wide.add(self, other: Wide) -> Wide {
+  if self is :small(a) and other is :small(b) and a.checked_add(b) is some(sum) {
+    return :small(sum)
+  }
+
+  large_add(self, other)
+}
+
+pub inline fn Wide.negated(self) -> Wide {
+  if self is :small(n) and n != i128.min_value() { return :small(-n) }
+  large_mul(self, Wide(-1))
+}
+
+pub inline fn Wide.mul(self, other: Wide) -> Wide {
+  if @to_int() is some(a) and other.to_int() is some(b) { return :small(i128(a) * b) }
+  large_mul(self, other)
+}
+
+// Multiplies by 2^count.
+pub inline fn Wide.shl(self, count: Size) -> Wide {
+  if self is :small(n) and count < 127 and (n <<% count) >> count == n {
+    return :small(n <<% count)
+  }
+
+  large_shl(self, count)
+}
+
+// Divides by 2^count, rounding toward minus infinity.
+pub inline fn Wide.shr(self, count: Size) -> Wide {
+  match self {
+    :small(n) => :small(n >> min(count, 127))
+    :large(n) => Wide.from_big(n.shr(count))
+  }
+}
+
+// Divides by a positive number, rounding toward minus infinity.
+pub inline fn Wide.floor_div(self, divisor: Wide) -> Wide {
+  if self is :small(a) and divisor is :small(b) and b > 0 {
+    return :small(if b == 1 { a } else { a.floor_div(b) })
+  }
+
+  large_floor_div(self, divisor)
+}
+
+// The rare cases are kept out of line, so that the usual ones are short enough to inline.
+
+fn large_is_at_most(a: Wide, b: Wide) -> Bool {
+  hint.no_inline()
+  a.to_big().compare(b.to_big()) <= 0
+}
+
+fn large_add(a: Wide, b: Wide) -> Wide {
+  hint.no_inline()
+  Wide.from_big(a.to_big().add(b.to_big()))
+}
+
+fn large_mul(a: Wide, b: Wide) -> Wide {
+  hint.no_inline()
+  if a is :small(m) and b is :small(n) and m.checked_mul(n) is some(product) {
+    return :small(product)
+  }
+
+  Wide.from_big(a.to_big().mul(b.to_big()))
+}
+
+fn large_shl(n: Wide, count: Size) -> Wide {
+  hint.no_inline()
+  Wide.from_big(n.to_big().shl(count))
+}
+
+fn large_floor_div(n: Wide, divisor: Wide) -> Wide {
+  hint.no_inline()
+  division = n.to_big().div_rem_floor(divisor.to_big()) else panic("a divisor is never zero")
+  Wide.from_big(division.quotient)
+}
