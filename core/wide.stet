@@ -44,6 +44,14 @@ pub inline fn Wide.bit_width(self) -> Int {
   }
 }
 
+// Whether the bit that's worth 2^index is set, in a number that isn't negative.
+pub fn Wide.has_bit(self, index: Size) -> Bool {
+  match self {
+    :small(n) => index < 127 and (n >> index) % 2 == 1
+    :large(n) => n.magnitude.has_bit(index)
+  }
+}
+
 pub inline fn Wide.is_at_most(self, other: Wide) -> Bool {
   if self is :small(a) and other is :small(b) { return a <= b }
   large_is_at_most(self, other)

@@ -1,0 +1,126 @@
+// A number that's known so far by its sign, its integer part and its first few fraction digits.
+//
+// Its *prefix* is the integer part and those digits, read as one whole number. With `count` digits,
+// the magnitude is strictly between prefix / 2^count and (prefix + 1) / 2^count, and is equally
+// likely to be anywhere there. So each further digit is just the next random bit.
+
+import big { Nat }
+import hint
+import ./tape as tapes { OutOfBits, Tape, max_width }
+import ./wide { Wide }
+
+// This takes two words: one for the case, and one for what it holds.
+pub type Digits = packed(Packed) | long(Box<Long>)
+
+// From the top: 56 bits of prefix, 1 for the sign and 7 for the count.
+pub data Packed { word: u64 }
+
+pub type Long { is_negative: Bool, prefix: Wide, count: Size }
+
+const prefix_width = 56
+const max_packed_count = 127
+
+pub inline fn Packed.prefix(self) -> u64 { @word / 256 }
+pub inline fn Packed.is_negative(self) -> Bool { @word % 256 >= 128 }
+pub inline fn Packed.count(self) -> Size { Int(@word % 128) }
+
+inline fn Packed.new(is_negative: Bool, prefix: u64, count: Size) -> Packed {
+  require prefix < 1 << prefix_width, count <= max_packed_count
+
+  Packed { word: 256 * prefix + 128 * u64(is_negative) + u64(count) }
+}
+
+pub inline fn Digits.new(is_negative: Bool, take prefix: Wide, count: Size) -> Digits {
+  if prefix.to_int() is some(n) and 0 <= n < 1 << prefix_width and count <= max_packed_count {
+    return :packed(Packed(is_negative, u64(n), count))
+  }
+
+  :long(Box.of(Long { is_negative, prefix, count }))
+}
+
+// A number between `integer` and `integer + 1`, with no digits yet.
+pub inline fn Digits.above(integer: Size) -> Digits { Digits(false, Wide(integer), 0) }
+
+pub inline fn Digits.is_negative(self) -> Bool {
+  match self {
+    :packed(packed) => packed.is_negative()
+    :long(long) => long.is_negative
+  }
+}
+
+pub inline fn Digits.prefix(self) -> Wide {
+  match self {
+    :packed(packed) => Wide(packed.prefix())
+    :long(long) => long.prefix
+  }
+}
+
+pub inline fn Digits.count(self) -> Size {
+  match self {
+    :packed(packed) => packed.count()
+    :long(long) => long.count
+  }
+}
+
+// Whether a digit that has been drawn is 1. Digit 0 is the first after the point.
+pub inline fn Digits.has_one_at(self, index: Size) -> Bool {
+  require index < @count()
+
+  later = @count() - 1 - index
+  match self {
+    :packed(packed) => later < prefix_width and (packed.prefix() >> later) % 2 == 1
+    :long(long) => long.prefix.has_bit(later)
+  }
+}
+
+// Draws digits until there are at least `count`. If there are too few bits, it changes nothing.
+pub inline fn Digits.extend_to(edit self, edit tape: Tape, count: Size) fails OutOfBits {
+  more = count - @count()
+  if more <= 0 { return }
+  if self is :packed(packed)
+      and packed.prefix().bit_width() + more <= prefix_width
+      and count <= max_packed_count {
+    prefix = (packed.prefix() << more) + tape.read(more)
+    self = :packed(Packed(packed.is_negative(), prefix, count))
+  } else {
+    @extend_long(edit tape, more)
+  }
+}
+
+fn Digits.extend_long(edit self, edit tape: Tape, more: Size) fails OutOfBits {
+  hint.no_inline()
+
+  // The bits are read first, so that a huge request fails before it takes any memory.
+  fresh = read_number(edit tape, more)
+  prefix = @prefix().shl(more).add(fresh)
+  if edit self is :long(long) {
+    long.prefix = prefix
+    long.count += more
+  } else {
+    self = Digits(@is_negative(), prefix, @count() + more)
+  }
+}
+
+// Reads any number of bits, or none of them.
+fn read_number(edit tape: Tape, width: Size) -> Wide fails OutOfBits {
+  if width <= max_width { return Wide(tape.read(width)) }
+  if width > tape.remaining() { fail OutOfBits {} }
+
+  var limbs = List.filled(width.ceil_div(64), u64(0))
+  for i in reverse 0..limbs.size {
+    limb_width = min(64, width - 64 * i)
+    low_width = limb_width / 2
+    high = tape.read(limb_width - low_width)
+    limbs[i] = (high << low_width) + tape.read(low_width)
+  }
+
+  Wide.from_big(Nat.from_limbs(limbs).to_integer())
+}
+
+// The number in binary, such as "-10.011…".
+pub fn Digits.binary(self) -> Text {
+  all = @prefix().to_big().to_radix(2).pad_start(@count() + 1, '0')
+  point = all.size - @count()
+  sign = if @is_negative() { "-" } else { "" }
+  "{sign}{all[..point]}.{all[point..]}…"
+}
