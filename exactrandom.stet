@@ -5,4 +5,48 @@ pub module
 part bits
 
 import random
+import ./core/digits { Digits }
+import ./core/draw
 import ./core/tape as tapes { Tape }
+
+// One random real number, of which the sign, the integer part and some binary digits have been
+// drawn. A call that's given `bits` draws more digits if it needs them, and the sample keeps them.
+//
+// It can't be copied, since the copies would go on to get different digits.
+pub unique type Sample { digits: Digits }
+
+// Shows what has been drawn so far, in binary, as in "-10.011…".
+pub Sample is Shown {
+  fn text(self) -> Text { @digits.binary() }
+}
+
+// Draws from the exponential distribution with mean 1.
+pub fn exponential<S: Source + Owned>(edit bits: Bits<S>) -> Sample fails S.Failure | OutOfBits {
+  // A draw that runs out has to put its bits back. Large numbers take more bits than small ones, so
+  // starting again on new bits would thin the tail.
+  Sample { digits: bits.run((edit tape) => tape.all_or_nothing(draw.exponential)) }
+}
+
+pub fn Sample.is_negative(self) -> Bool { @digits.is_negative() }
+
+// The integer part of the magnitude, which is 2 for -2.7.
+pub fn Sample.integer_part(self) -> Int {
+  @digits.prefix().shr(@digits.count()).to_int()
+    else panic("a draw counts its integer part in an Int")
+}
+
+// How many binary digits have been drawn after the point.
+pub fn Sample.digit_count(self) -> Size { @digits.count() }
+
+// Draws digits until there are at least `count` after the point.
+pub fn Sample.refine<S: Source + Owned>(edit self, edit bits: Bits<S>, count: Size)
+    fails S.Failure | OutOfBits {
+  bits.run((edit tape) => @digits.extend_to(edit tape, count))
+}
+
+// Returns a binary digit of the magnitude, which is 0 or 1. Digit 0 is the first after the point.
+pub fn Sample.digit<S: Source + Owned>(edit self, edit bits: Bits<S>, index: Size) -> Int
+    fails S.Failure | OutOfBits {
+  bits.run((edit tape) => @digits.extend_to(edit tape, index + 1))
+  Int(@digits.has_one_at(index))
+}

@@ -117,6 +117,25 @@ fn read_number(edit tape: Tape, width: Size) -> Wide fails OutOfBits {
   Wide.from_big(Nat.from_limbs(limbs).to_integer())
 }
 
+// The number that has the same digits before `index`, and then a 0.
+pub inline fn Digits.with_zero_at(self, index: Size) -> Digits {
+  require index < @count()
+
+  dropped = @count() - index
+  if self is :packed(packed) and dropped < 64 {
+    return :packed(Packed(packed.is_negative(), 2 * (packed.prefix() >> dropped), index + 1))
+  }
+
+  Digits(@is_negative(), @prefix().shr(dropped).shl(1), index + 1)
+}
+
+// Adds amount / 2^places to the magnitude.
+pub inline fn Digits.plus(self, amount: Size, places: Size = 0) -> Digits {
+  require places <= @count()
+
+  Digits(@is_negative(), @prefix().add(Wide(amount).shl(@count() - places)), @count())
+}
+
 // The number in binary, such as "-10.011…".
 pub fn Digits.binary(self) -> Text {
   all = @prefix().to_big().to_radix(2).pad_start(@count() + 1, '0')

@@ -1,0 +1,29 @@
+import random
+import ./chances { chance_of }
+import ./plain { Coins }
+
+// Random bytes with stretches that are stuck at 0 or 1, which give long ties and far tails.
+fn rough_bytes(seed: Int) -> List<u8> {
+  var rng = random.new(seed), bytes = List<u8>()
+  for _ in 0..4 {
+    bytes.grow_by(rng.below(24), if rng.chance(0.5) { 0 } else { 0xff })
+    bytes.append(rng.bytes(rng.below(100)))
+  }
+
+  bytes
+}
+
+test "exponential numbers match the plain version's, until the bits run out" (seed: Int) {
+  var tape = Tape.new(rough_bytes(seed)), coins = Coins { bytes: rough_bytes(seed) }
+  loop {
+    expected = coins.exponential() catch _ { break }
+    expect exponential(edit tape).binary() == expected and tape.position == coins.used
+  }
+
+  expect exponential(edit tape) fails OutOfBits {}
+}
+
+test "an exponential number passes one half with chance e^-½" {
+  chance = chance_of((edit tape) => exponential_below_half(edit tape) is none)
+  chance.expect_near((-0.5).exp(), within: 0.0001)
+}
