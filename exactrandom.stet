@@ -22,9 +22,18 @@ pub Sample is Shown {
 
 // Draws from the exponential distribution with mean 1.
 pub fn exponential<S: Source + Owned>(edit bits: Bits<S>) -> Sample fails S.Failure | OutOfBits {
-  // A draw that runs out has to put its bits back. Large numbers take more bits than small ones, so
-  // starting again on new bits would thin the tail.
-  Sample { digits: bits.run((edit tape) => tape.all_or_nothing(draw.exponential)) }
+  bits.sample(draw.exponential)
+}
+
+// Draws from the normal distribution with mean 0 and standard deviation 1.
+pub fn normal<S: Source + Owned>(edit bits: Bits<S>) -> Sample fails S.Failure | OutOfBits {
+  bits.sample(draw.normal)
+}
+
+// A draw that runs out has to put its bits back. Large numbers take more bits than small ones, so
+// starting again on new bits would thin the tail.
+inline fn Bits.sample(edit self, sampler: fn(edit Tape) -> Digits fails OutOfBits) -> Sample {
+  Sample { digits: @run((edit tape) => tape.all_or_nothing(sampler)) }
 }
 
 pub fn Sample.is_negative(self) -> Bool { @digits.is_negative() }

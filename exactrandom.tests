@@ -19,9 +19,32 @@ test "the exponential tail goes beyond any logarithm of a float" {
   expect exponential(edit bits).integer_part() == 4000
 }
 
+test "a normal number can be 40 deviations out, where the density is too small for a float" {
+  // The bits choose k = 40, pass its 40 × 39 trials and the fraction's 41, and then choose the
+  // sign.
+  script = "1".repeat(40) + "01" + "1".repeat(40 * 39) + "10" + "1".repeat(39) + "0" + "1"
+  var bits = bits_of(bytes_from(script))
+  x = normal(edit bits)
+  expect x.is_negative() and x.integer_part() == 40 and bits.used() == script.size
+}
+
+// Packs a string of 0s and 1s, and pads it with 0s.
+fn bytes_from(script: Str) -> List<u8> {
+  var bytes = List.filled(script.size.ceil_div(8), u8(0))
+  for i, bit in script.bytes { bytes[i / 8] |= (bit - '0') << (7 - i % 8) }
+  bytes
+}
+
+test "bits that are stuck give no sample" {
+  var bits = bits_of(List.filled(each(0, 1, 5000), each(u8(0), u8(0xff))))
+  expect exponential(edit bits) fails OutOfBits {}
+  expect normal(edit bits) fails OutOfBits {}
+}
+
 test "samples take two words each" {
   var bits = bits_from(random.new(1))
-  samples = List.filled_by(1000, _ => exponential(edit bits))
+  samples =
+    List.filled_by(1000, i => if i % 2 == 0 { exponential(edit bits) } else { normal(edit bits) })
   expect memory.memory_size(samples) is some(size)
     and size == memory.memory_size(List.filled(2000, u64(0)))
 }

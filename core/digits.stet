@@ -136,6 +136,10 @@ pub inline fn Digits.plus(self, amount: Size, places: Size = 0) -> Digits {
   Digits(@is_negative(), @prefix().add(Wide(amount).shl(@count() - places)), @count())
 }
 
+pub inline fn Digits.with_sign(self, is_negative: Bool) -> Digits {
+  Digits(is_negative, @prefix(), @count())
+}
+
 // The number in binary, such as "-10.011…".
 pub fn Digits.binary(self) -> Text {
   all = @prefix().to_big().to_radix(2).pad_start(@count() + 1, '0')

@@ -23,6 +23,16 @@ test "exponential numbers match the plain version's, until the bits run out" (se
   expect exponential(edit tape) fails OutOfBits {}
 }
 
+test "normal numbers match the plain version's, until the bits run out" (seed: Int) {
+  var tape = Tape.new(rough_bytes(seed)), coins = Coins { bytes: rough_bytes(seed) }
+  loop {
+    expected = coins.normal() catch _ { break }
+    expect normal(edit tape).binary() == expected and tape.position == coins.used
+  }
+
+  expect normal(edit tape) fails OutOfBits {}
+}
+
 test "an exponential number passes one half with chance e^-½" {
   chance = chance_of((edit tape) => exponential_below_half(edit tape) is none)
   chance.expect_near((-0.5).exp(), within: 0.0001)

@@ -28,3 +28,20 @@ pub fn passes_exp(edit x: Digits, edit tape: Tape) -> Bool fails OutOfBits {
     is_even = not is_even
   }
 }
+
+// Karney's trial, which passes with chance e^(-x²/2). This is his Algorithm B, with k = 0.
+//
+// It's von Neumann's run, but each step also has to win a coin toss and draw another number below
+// x. So there are n or more steps with chance (x²/2)^n / n!.
+pub fn passes_exp_half_square(edit x: Digits, edit tape: Tape) -> Bool fails OutOfBits {
+  if tape.read(1) == 0 { return true }
+  var last = uniform_below(edit x, edit tape) else return true
+  var is_even = true
+  while uniform_below(edit x, edit tape) is not none {
+    is_even = not is_even
+    if tape.read(1) == 0 { break }
+    last = uniform_below(edit last, edit tape) else break
+  }
+
+  is_even
+}

@@ -16,3 +16,13 @@ test "von Neumann's trial passes with chance e^-x" {
 
   chance.expect_near((-value).exp(), within: 0.001)
 }
+
+test "Karney's trial passes with chance e^(-x²/2)" {
+  (value, count) = each((0.1, 50), (0.5, 70), (0.9, 50))
+  chance = chance_of((edit tape) => {
+    var x = near(value, count)
+    passes_exp_half_square(edit x, edit tape)
+  })
+
+  chance.expect_near((-value * value / 2.0).exp(), within: 0.001)
+}
