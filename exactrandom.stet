@@ -7,7 +7,15 @@ part bits
 import random
 import ./core/digits { Digits }
 import ./core/draw
+import ./core/ratio
 import ./core/tape as tapes { Tape }
+
+// An exact fraction of any size: `Ratio(4)`, `Ratio(1, 3)`, `Ratio.from_float(x)` or
+// `Ratio.from_big(numerator, denominator)`.
+pub type Ratio = ratio.Ratio
+
+// Why a Ratio or a Scale was refused: `:zero_denominator`, `:not_finite` or `:zero_factor`.
+pub type BadNumber = ratio.BadNumber
 
 // One random real number, of which the sign, the integer part and some binary digits have been
 // drawn. A call that's given `bits` draws more digits if it needs them, and the sample keeps them.

@@ -101,6 +101,11 @@ pub inline fn Wide.floor_div(self, divisor: Wide) -> Wide {
   large_floor_div(self, divisor)
 }
 
+// The greatest common divisor, which is never negative. Unlike the others, it always uses the heap.
+pub fn Wide.gcd(self, other: Wide) -> Wide {
+  Wide.from_big(@to_big().magnitude.gcd(other.to_big().magnitude).to_integer())
+}
+
 // The rare cases are kept out of line, so that the usual ones are short enough to inline.
 
 fn large_is_at_most(a: Wide, b: Wide) -> Bool {

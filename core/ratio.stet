@@ -1,0 +1,57 @@
+// Exact fractions, for thresholds, scales and bounds.
+
+import big { Integer }
+import ./wide { Wide }
+
+pub type BadNumber = zero_denominator | not_finite | zero_factor
+
+pub BadNumber is Shown {
+  fn text(self) -> Text {
+    match self {
+      :zero_denominator => "a ratio's denominator can't be zero"
+      :not_finite => "an infinity or a NaN isn't a ratio"
+      :zero_factor => "a sample can't be scaled by zero"
+    }
+  }
+}
+
+// It's in its lowest terms, with a positive denominator, so `==` compares values.
+pub type Ratio { internal top: Wide, internal bottom: Wide }
+  where not bottom.is_negative() and not bottom.is_zero()
+
+pub Ratio is Equal
+
+pub Ratio is Shown {
+  fn text(self) -> Text {
+    if @bottom == Wide(1) { "{@numerator()}" } else { "{@numerator()}/{@denominator()}" }
+  }
+}
+
+pub fn Ratio.new(numerator: Int, denominator: Int = 1) -> Ratio fails BadNumber {
+  if denominator == 0 { fail :zero_denominator }
+  (top, bottom) = (i128(numerator), i128(denominator))
+  common = i128(u64(top.abs()).gcd(u64(bottom.abs()))) * bottom.sign()
+  Ratio { top: Wide(top / common), bottom: Wide(bottom / common) }
+}
+
+pub fn Ratio.from_big(numerator: Integer, denominator: Integer) -> Ratio fails BadNumber {
+  if denominator.is_zero() { fail :zero_denominator }
+  top = if denominator.negative { numerator.neg() } else { numerator }
+  Ratio.reduced(Wide.from_big(top), Wide.from_big(denominator.abs()))
+}
+
+// The float's exact value. So 0.1 gives a little more than `Ratio(1, 10)`.
+pub fn Ratio.from_float(x: F64) -> Ratio fails BadNumber {
+  (fraction, exponent) = x.frexp()
+  significand = fraction.ldexp(53).to_int() else fail :not_finite
+  Ratio.reduced(Wide(significand).shl(max(exponent - 53, 0)), Wide(1).shl(max(53 - exponent, 0)))
+}
+
+pub fn Ratio.numerator(self) -> Integer { @top.to_big() }
+pub fn Ratio.denominator(self) -> Integer { @bottom.to_big() }
+
+// `bottom` has to be positive.
+internal fn Ratio.reduced(top: Wide, bottom: Wide) -> Ratio {
+  common = top.gcd(bottom)
+  Ratio { top: top.floor_div(common), bottom: bottom.floor_div(common) }
+}
