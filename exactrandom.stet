@@ -2,12 +2,13 @@
 
 pub module
 
-part bits
+part bits, scaled
 
 import random
 import ./core/digits { Digits }
 import ./core/draw
 import ./core/ratio
+import ./core/scale as scales { affine_of, unscaled }
 import ./core/tape as tapes { Tape }
 
 // An exact fraction of any size: `Ratio(4)`, `Ratio(1, 3)`, `Ratio.from_float(x)` or
@@ -54,6 +55,9 @@ pub fn Sample.integer_part(self) -> Int {
 
 // How many binary digits have been drawn after the point.
 pub fn Sample.digit_count(self) -> Size { @digits.count() }
+
+// The two numbers that it's now known to be strictly between, the lower first.
+pub fn Sample.bounds(self) -> (Ratio, Ratio) { unscaled.interval(@digits).bounds() }
 
 // Draws digits until there are at least `count` after the point.
 pub fn Sample.refine<S: Source + Owned>(edit self, edit bits: Bits<S>, count: Size)

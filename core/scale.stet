@@ -1,0 +1,76 @@
+// Exact changes of scale, and the interval that they carry an unfinished number to.
+
+import ./digits { Digits }
+import ./ratio { BadNumber, Ratio }
+import ./wide { Wide }
+
+// Takes x to factor · x + offset. It's one word, and copies share what it points to.
+pub type Scale { internal shared: Frozen<Affine> }
+
+// The factor may be negative. Zero is refused, since the result could tie in a comparison.
+pub fn Scale.new(factor: Ratio, offset: Ratio = zero) -> Scale fails BadNumber {
+  if factor.top.is_zero() { fail :zero_factor }
+  Scale.reduced(
+    factor.top.mul(offset.bottom),
+    offset.top.mul(factor.bottom),
+    factor.bottom.mul(offset.bottom),
+  )
+}
+
+// Takes each float at its exact value.
+pub fn Scale.from_floats(factor: F64, offset: F64 = 0.0) -> Scale fails BadNumber {
+  Scale(Ratio.from_float(factor), Ratio.from_float(offset))
+}
+
+// The scale that applies this one, and then `next`.
+pub fn Scale.then(self, next: Scale) -> Scale {
+  (inner, outer) = (@shared, next.shared)
+  Scale.reduced(
+    outer.factor.mul(inner.factor),
+    outer.factor.mul(inner.offset).add(outer.offset.mul(inner.denominator())),
+    outer.denominator().mul(inner.denominator()),
+  )
+}
+
+fn Scale.reduced(factor: Wide, offset: Wide, denominator: Wide) -> Scale {
+  common = factor.gcd(offset).gcd(denominator)
+  lowest = denominator.floor_div(common)
+  shift = lowest.to_big().magnitude.trailing_zeros() else panic("a denominator is never zero")
+  affine = Affine {
+    factor: factor.floor_div(common),
+    offset: offset.floor_div(common),
+    divisor: lowest.shr(shift),
+    shift,
+  }
+
+  Scale { shared: Frozen.of(affine) }
+}
+
+const zero = Ratio { top: Wide(0), bottom: Wide(1) }
+
+// Takes x to (factor · x + offset) / (divisor · 2^shift). The powers of two are kept apart so that
+// the divisor stays small, and is 1 for a scale that's made of floats.
+pub data Affine { factor: Wide, offset: Wide, divisor: Wide, shift: Size }
+
+pub const unscaled = Affine { factor: Wide(1), offset: Wide(0), divisor: Wide(1), shift: 0 }
+
+pub fn affine_of(scale: Scale) -> read Affine { scale.shared.value }
+
+fn Affine.denominator(self) -> Wide { @divisor.shl(@shift) }
+
+// The numbers strictly between `low` and `high`, each divided by divisor · 2^shift.
+pub data Interval { low: Wide, high: Wide, divisor: Wide, shift: Size }
+
+// Where x lies once it's scaled, whatever its other digits turn out to be.
+pub inline fn Affine.interval(self, x: Digits) -> Interval {
+  slope = if x.is_negative() { @factor.negated() } else { @factor }
+  start = slope.mul(x.prefix()).add(@offset.shl(x.count()))
+  end = start.add(slope)
+  (low, high) = if slope.is_negative() { (end, start) } else { (start, end) }
+  Interval { low, high, divisor: @divisor, shift: @shift + x.count() }
+}
+
+pub fn Interval.bounds(self) -> (Ratio, Ratio) {
+  denominator = @divisor.shl(@shift)
+  (Ratio.reduced(@low, denominator), Ratio.reduced(@high, denominator))
+}
