@@ -12,5 +12,5 @@
 4. If my random bits run out, I'm told. No bit is made up, and none is used twice.
 5. Running out spoils nothing: if I add bits and repeat the call, I get the answer that I'd have
    had if they'd been there from the start.
-6. A comparison or a rounding draws no digit that it could have done without.
+6. A comparison or a rounding draws digits only while its answer is still open.
 7. A sample usually takes two words, and nothing on the heap.

@@ -5,6 +5,7 @@ pub module
 part bits, scaled
 
 import random
+import ./core/compare
 import ./core/digits { Digits }
 import ./core/draw
 import ./core/ratio
@@ -70,4 +71,21 @@ pub fn Sample.digit<S: Source + Owned>(edit self, edit bits: Bits<S>, index: Siz
     fails S.Failure | OutOfBits {
   bits.run((edit tape) => @digits.extend_to(edit tape, index + 1))
   Int(@digits.has_one_at(index))
+}
+
+// Whether it's above a threshold. It never equals one, so false means that it's below.
+pub fn Sample.is_above<S: Source + Owned>(edit self, edit bits: Bits<S>, threshold: Ratio) -> Bool
+    fails S.Failure | OutOfBits {
+  bits.run((edit tape) => compare.is_above(edit @digits, unscaled, threshold, edit tape))
+}
+
+// Whether it's less than another sample, which may gain digits too. Two samples are never equal.
+pub fn Sample.is_less_than<S: Source + Owned>(
+  edit self,
+  edit bits: Bits<S>,
+  edit other: Sample,
+) -> Bool fails S.Failure | OutOfBits {
+  bits.run((edit tape) => {
+    compare.is_less(edit @digits, unscaled, edit other.digits, unscaled, edit tape)
+  })
 }

@@ -20,3 +20,24 @@ pub fn Scaled.scaled(take self, next: Scale) -> Scaled {
 
 // The two numbers that it's now known to be strictly between, the lower first.
 pub fn Scaled.bounds(self) -> (Ratio, Ratio) { affine_of(@scale).interval(@sample.digits).bounds() }
+
+// Whether it's above a threshold. It never equals one, so false means that it's below.
+pub fn Scaled.is_above<S: Source + Owned>(edit self, edit bits: Bits<S>, threshold: Ratio) -> Bool
+    fails S.Failure | OutOfBits {
+  bits.run((edit tape) => {
+    compare.is_above(edit @sample.digits, affine_of(@scale), threshold, edit tape)
+  })
+}
+
+// Whether it's less than another, which may have a different scale, and may gain digits too.
+pub fn Scaled.is_less_than<S: Source + Owned>(
+  edit self,
+  edit bits: Bits<S>,
+  edit other: Scaled,
+) -> Bool fails S.Failure | OutOfBits {
+  mine = affine_of(@scale)
+  theirs = affine_of(other.scale)
+  bits.run((edit tape) => {
+    compare.is_less(edit @sample.digits, mine, edit other.sample.digits, theirs, edit tape)
+  })
+}

@@ -70,6 +70,21 @@ pub inline fn Affine.interval(self, x: Digits) -> Interval {
   Interval { low, high, divisor: @divisor, shift: @shift + x.count() }
 }
 
+// The same interval, over a denominator that `other` can be put over too.
+pub inline fn Interval.aligned_with(self, other: Interval) -> Interval {
+  shift = max(@shift, other.shift)
+  factor = other.divisor.shl(shift - @shift)
+  Interval {
+    low: @low.mul(factor),
+    high: @high.mul(factor),
+    divisor: @divisor.mul(other.divisor),
+    shift,
+  }
+}
+
+// The numerator of its width.
+pub inline fn Interval.width(self) -> Wide { @high.add(@low.negated()) }
+
 pub fn Interval.bounds(self) -> (Ratio, Ratio) {
   denominator = @divisor.shl(@shift)
   (Ratio.reduced(@low, denominator), Ratio.reduced(@high, denominator))
