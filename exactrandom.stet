@@ -9,6 +9,7 @@ import ./core/compare
 import ./core/digits { Digits }
 import ./core/draw
 import ./core/ratio
+import ./core/rounding
 import ./core/scale as scales { affine_of, unscaled }
 import ./core/tape as tapes { Tape }
 
@@ -88,4 +89,24 @@ pub fn Sample.is_less_than<S: Source + Owned>(
   bits.run((edit tape) => {
     compare.is_less(edit @digits, unscaled, edit other.digits, unscaled, edit tape)
   })
+}
+
+// Rounds to an integer. A sample is never halfway, so the three modes that round to nearest agree.
+pub fn Sample.to_int<S: Source + Owned>(
+  edit self,
+  edit bits: Bits<S>,
+  mode: Round = :half_even,
+) -> Int fails S.Failure | OutOfBits {
+  rounded = bits.run((edit tape) => rounding.to_integer(edit @digits, unscaled, mode, edit tape))
+  rounded.to_int() else panic("a draw counts its integer part in an Int")
+}
+
+// Rounds to any number of decimal places, as in "-0.4172".
+pub fn Sample.to_decimal<S: Source + Owned>(
+  edit self,
+  edit bits: Bits<S>,
+  places: Size,
+  mode: Round = :half_even,
+) -> Text fails S.Failure | OutOfBits {
+  bits.run((edit tape) => rounding.to_decimal(edit @digits, unscaled, places, mode, edit tape))
 }

@@ -41,3 +41,35 @@ pub fn Scaled.is_less_than<S: Source + Owned>(
     compare.is_less(edit @sample.digits, mine, edit other.sample.digits, theirs, edit tape)
   })
 }
+
+// A scaled sample was rounded to an integer that doesn't fit in an Int. `to_decimal` can give it.
+pub data TooLarge {}
+
+pub TooLarge is Shown {
+  fn text(self) -> Text { "the rounded sample doesn't fit in an Int" }
+}
+
+// Rounds to an integer.
+pub fn Scaled.to_int<S: Source + Owned>(
+  edit self,
+  edit bits: Bits<S>,
+  mode: Round = :half_even,
+) -> Int fails S.Failure | OutOfBits | TooLarge {
+  rounded = bits.run((edit tape) => {
+    rounding.to_integer(edit @sample.digits, affine_of(@scale), mode, edit tape)
+  })
+
+  rounded.to_int() else fail TooLarge {}
+}
+
+// Rounds to any number of decimal places, as in "-0.4172".
+pub fn Scaled.to_decimal<S: Source + Owned>(
+  edit self,
+  edit bits: Bits<S>,
+  places: Size,
+  mode: Round = :half_even,
+) -> Text fails S.Failure | OutOfBits {
+  bits.run((edit tape) => {
+    rounding.to_decimal(edit @sample.digits, affine_of(@scale), places, mode, edit tape)
+  })
+}

@@ -74,9 +74,10 @@ pub inline fn Digits.has_one_at(self, index: Size) -> Bool {
 }
 
 // Draws digits until there are at least `count`. If there are too few bits, it changes nothing.
-pub inline fn Digits.extend_to(edit self, edit tape: Tape, count: Size) fails OutOfBits {
+pub inline fn Digits.extend_to(edit self, edit tape: Tape, count: Int) fails OutOfBits {
+  if count <= @count() { return }
   more = count - @count()
-  if more <= 0 { return }
+  if more > tape.remaining() { fail OutOfBits {} }
   if self is :packed(packed)
       and packed.prefix().bit_width() + more <= prefix_width
       and count <= max_packed_count {
@@ -89,10 +90,7 @@ pub inline fn Digits.extend_to(edit self, edit tape: Tape, count: Size) fails Ou
 
 fn Digits.extend_long(edit self, edit tape: Tape, more: Size) fails OutOfBits {
   hint.no_inline()
-
-  // The bits are read first, so that a huge request fails before it takes any memory.
-  fresh = read_number(edit tape, more)
-  prefix = @prefix().shl(more).add(fresh)
+  prefix = @prefix().shl(more).add(read_number(edit tape, more))
   if edit self is :long(long) {
     long.prefix = prefix
     long.count += more
@@ -101,10 +99,9 @@ fn Digits.extend_long(edit self, edit tape: Tape, more: Size) fails OutOfBits {
   }
 }
 
-// Reads any number of bits, or none of them.
+// Reads any number of bits.
 fn read_number(edit tape: Tape, width: Size) -> Wide fails OutOfBits {
   if width <= max_width { return Wide(tape.read(width)) }
-  if width > tape.remaining() { fail OutOfBits {} }
 
   var limbs = List.filled(width.ceil_div(64), u64(0))
   for i in reverse 0..limbs.size {

@@ -58,6 +58,11 @@ pub fn affine_of(scale: Scale) -> read Affine { scale.shared.value }
 
 fn Affine.denominator(self) -> Wide { @divisor.shl(@shift) }
 
+// With n digits drawn, a scaled number's interval is at least 2^(result - n) wide.
+pub inline fn Affine.width_exponent(self) -> Int {
+  @factor.bit_width() - 1 - @divisor.add(Wide(-1)).bit_width() - @shift
+}
+
 // The numbers strictly between `low` and `high`, each divided by divisor · 2^shift.
 pub data Interval { low: Wide, high: Wide, divisor: Wide, shift: Size }
 

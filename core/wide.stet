@@ -23,6 +23,13 @@ pub inline fn Wide.to_int(self) -> Int? {
   if self is :small(n) { Int.of(n) } else { none }
 }
 
+pub fn Wide.decimal(self) -> Text {
+  match self {
+    :small(n) => n.text()
+    :large(n) => n.decimal()
+  }
+}
+
 pub inline fn Wide.is_zero(self) -> Bool { self is :small(0) }
 
 pub inline fn Wide.is_negative(self) -> Bool {
@@ -68,6 +75,10 @@ pub inline fn Wide.add(self, other: Wide) -> Wide {
 pub inline fn Wide.negated(self) -> Wide {
   if self is :small(n) and n != i128.min_value() { return :small(-n) }
   large_mul(self, Wide(-1))
+}
+
+pub inline fn Wide.abs(self) -> Wide {
+  if @is_negative() { @negated() } else { self }
 }
 
 pub inline fn Wide.mul(self, other: Wide) -> Wide {
