@@ -8,6 +8,7 @@ import random
 import ./core/compare
 import ./core/digits { Digits }
 import ./core/draw
+import ./core/floats
 import ./core/ratio
 import ./core/rounding
 import ./core/scale as scales { affine_of, unscaled }
@@ -109,4 +110,26 @@ pub fn Sample.to_decimal<S: Source + Owned>(
   mode: Round = :half_even,
 ) -> Text fails S.Failure | OutOfBits {
   bits.run((edit tape) => rounding.to_decimal(edit @digits, unscaled, places, mode, edit tape))
+}
+
+// Rounds to an F64. `:floor` and `:ceiling` give the two floats that it lies between.
+pub fn Sample.to_float<S: Source + Owned>(
+  edit self,
+  edit bits: Bits<S>,
+  mode: Round = :half_even,
+) -> F64 fails S.Failure | OutOfBits {
+  encoded = bits.run((edit tape) => { floats.round(edit @digits, unscaled, :f64, mode, edit tape) })
+
+  F64.from_bits(encoded)
+}
+
+// Rounds straight to an F32. Going by way of an F64 would round twice.
+pub fn Sample.to_f32<S: Source + Owned>(
+  edit self,
+  edit bits: Bits<S>,
+  mode: Round = :half_even,
+) -> F32 fails S.Failure | OutOfBits {
+  encoded = bits.run((edit tape) => { floats.round(edit @digits, unscaled, :f32, mode, edit tape) })
+
+  F32.from_bits(u32(encoded))
 }

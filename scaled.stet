@@ -73,3 +73,30 @@ pub fn Scaled.to_decimal<S: Source + Owned>(
     rounding.to_decimal(edit @sample.digits, affine_of(@scale), places, mode, edit tape)
   })
 }
+
+// Rounds to an F64. As in IEEE 754, a number that's too small keeps its sign, and one that's too
+// large gives an infinity, or the largest float if it's rounded toward zero.
+pub fn Scaled.to_float<S: Source + Owned>(
+  edit self,
+  edit bits: Bits<S>,
+  mode: Round = :half_even,
+) -> F64 fails S.Failure | OutOfBits {
+  encoded = bits.run((edit tape) => {
+    floats.round(edit @sample.digits, affine_of(@scale), :f64, mode, edit tape)
+  })
+
+  F64.from_bits(encoded)
+}
+
+// Rounds straight to an F32. Going by way of an F64 would round twice.
+pub fn Scaled.to_f32<S: Source + Owned>(
+  edit self,
+  edit bits: Bits<S>,
+  mode: Round = :half_even,
+) -> F32 fails S.Failure | OutOfBits {
+  encoded = bits.run((edit tape) => {
+    floats.round(edit @sample.digits, affine_of(@scale), :f32, mode, edit tape)
+  })
+
+  F32.from_bits(u32(encoded))
+}

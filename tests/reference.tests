@@ -11,6 +11,13 @@ pub fn Fraction.is_less(self, other: Fraction) -> Bool {
   @top.mul(other.bottom).compare(other.top.mul(@bottom)) < 0
 }
 
+pub fn Fraction.halfway_to(self, other: Fraction) -> Fraction {
+  Fraction {
+    top: @top.mul(other.bottom).add(other.top.mul(@bottom)),
+    bottom: @bottom.mul(other.bottom).shl(1),
+  }
+}
+
 pub fn Fraction.ratio(self) -> Ratio { Ratio.from_big(@top, @bottom) }
 
 // top / bottom · 2^exponent
