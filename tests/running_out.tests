@@ -1,0 +1,74 @@
+import random
+import ../exactrandom { Bits, NoSource, Ratio, Scale, Scaled, bits_of, exponential, normal }
+
+type Call =
+  | exponential
+  | normal
+  | swap
+  | digit(u8)
+  | above(i8)
+  | less
+  | int(Round)
+  | decimal(u8)
+  | float(Round)
+
+// Each call is made on a Scaled, or on the Sample inside it.
+data Step { call: Call, is_scaled: Bool }
+
+type Session { bits: Bits<NoSource>, x: Scaled, y: Scaled }
+
+fn scale() -> Scale { Scale(Ratio(-7, 3), offset: Ratio(1, 10)) }
+
+fn Session.new(take bytes: List<u8>) -> Session {
+  var first = bits_of([0b01_01_0000])
+  x = exponential(edit first).scaled(scale())
+  Session { bits: bits_of(bytes), x, y: exponential(edit first).scaled(scale()) }
+}
+
+fn Session.answer(edit self, step: Step) -> Text {
+  match (step.call, step.is_scaled) {
+    (:exponential, _) => @x.sample = exponential(edit @bits)
+    (:normal, _) => @x.sample = normal(edit @bits)
+    (:swap, _) => swap(edit @x, edit @y)
+    (:digit(index), _) => return "{@x.sample.digit(edit @bits, index)}"
+    (:above(n), false) => return "{@x.sample.is_above(edit @bits, Ratio(n, 99))}"
+    (:above(n), true) => return "{@x.is_above(edit @bits, Ratio(n, 99))}"
+    (:less, false) => return "{@x.sample.is_less_than(edit @bits, edit @y.sample)}"
+    (:less, true) => return "{@x.is_less_than(edit @bits, edit @y)}"
+    (:int(mode), false) => return "{@x.sample.to_int(edit @bits, mode)}"
+    (:int(mode), true) => return "{@x.to_int(edit @bits, mode)}"
+    (:decimal(places), false) => return @x.sample.to_decimal(edit @bits, places)
+    (:decimal(places), true) => return @x.to_decimal(edit @bits, places)
+    (:float(mode), false) => return "{@x.sample.to_float(edit @bits, mode)}"
+    (:float(mode), true) => return "{@x.to_float(edit @bits, mode)}"
+  }
+
+  "{@x.sample}"
+}
+
+test "bits that come a byte at a time, after each failure, give the same answers" (
+  seed: Int,
+  steps: List<Step>,
+) {
+  bytes = random.new(seed).bytes(300 * steps.size)
+  var supplied = Session(bytes), starved = Session([]), fed = 0
+  for step in steps {
+    expected = supplied.answer(step)
+    loop {
+      answer = starved.answer(step) catch exactrandom.OutOfBits(_) {
+        starved.bits.feed([bytes[fed]])
+        fed += 1
+        continue
+      }
+
+      expect answer == expected
+      break
+    }
+
+    expect "{starved.x.sample} {starved.y.sample}" == "{supplied.x.sample} {supplied.y.sample}"
+    expect starved.bits.used() == supplied.bits.used()
+
+    // It ran out only when it needed a bit that it didn't have.
+    expect fed == supplied.bits.used().ceil_div(8)
+  }
+}
