@@ -51,10 +51,7 @@ inline fn Bits.sample(edit self, sampler: fn(edit Tape) -> Digits fails OutOfBit
 pub fn Sample.is_negative(self) -> Bool { @digits.is_negative() }
 
 // The integer part of the magnitude, which is 2 for -2.7.
-pub fn Sample.integer_part(self) -> Int {
-  @digits.prefix().shr(@digits.count()).to_int()
-    else panic("a draw counts its integer part in an Int")
-}
+pub fn Sample.integer_part(self) -> Size { @digits.integer_part() }
 
 // How many binary digits have been drawn after the point.
 pub fn Sample.digit_count(self) -> Size { @digits.count() }

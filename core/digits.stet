@@ -62,6 +62,10 @@ pub inline fn Digits.count(self) -> Size {
   }
 }
 
+pub inline fn Digits.integer_part(self) -> Size {
+  @prefix().shr(@count()).to_int() else panic("a draw counts its integer part in an Int")
+}
+
 // Whether a digit that has been drawn is 1. Digit 0 is the first after the point.
 pub inline fn Digits.has_one_at(self, index: Size) -> Bool {
   require index < @count()

@@ -37,3 +37,21 @@ test "an exponential number passes one half with chance e^-½" {
   chance = chance_of((edit tape) => exponential_below_half(edit tape) is none)
   chance.expect_near((-0.5).exp(), within: 0.0001)
 }
+
+fn expect_same_as(shortcut: Shortcut, step: fn(edit Tape) -> Digits? fails OutOfBits) {
+  rest = random.new(1).bytes(100)
+  for start in 0..1 << 16 {
+    var quick = Tape.new(concat([u16(start).be_bytes(), rest]))
+    var slow = copy quick
+    expect shortcut.run(edit quick, step) == step(edit slow) and quick.position == slow.position
+  }
+}
+
+test "each table agrees with its step, however the first 16 bits fall" {
+  expect_same_as(quick_exponential, (edit tape) => exponential_by_halves(edit tape))
+  expect_same_as(quick_below_half, exponential_below_half)
+  expect_same_as(quick_integer, normal_integer)
+  for k, shortcut in quick_fractions {
+    expect_same_as(shortcut, (edit tape) => normal_above(edit tape, k))
+  }
+}
