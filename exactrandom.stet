@@ -8,7 +8,7 @@ import random
 import ./core/compare
 import ./core/digits { Digits }
 import ./core/draw
-import ./core/floats
+import ./core/quick
 import ./core/ratio
 import ./core/rounding
 import ./core/scale as scales { affine_of, unscaled }
@@ -84,9 +84,7 @@ pub fn Sample.is_less_than<S: Source + Owned>(
   edit bits: Bits<S>,
   edit other: Sample,
 ) -> Bool fails S.Failure | OutOfBits {
-  bits.run((edit tape) => {
-    compare.is_less(edit @digits, unscaled, edit other.digits, unscaled, edit tape)
-  })
+  bits.run((edit tape) => quick.unscaled_is_less(edit @digits, edit other.digits, edit tape))
 }
 
 // Rounds to an integer. A sample is never halfway, so the three modes that round to nearest agree.
@@ -95,7 +93,7 @@ pub fn Sample.to_int<S: Source + Owned>(
   edit bits: Bits<S>,
   mode: Round = :half_even,
 ) -> Int fails S.Failure | OutOfBits {
-  rounded = bits.run((edit tape) => rounding.to_integer(edit @digits, unscaled, mode, edit tape))
+  rounded = bits.run((edit tape) => quick.to_integer(edit @digits, unscaled, mode, edit tape))
   rounded.to_int() else panic("a draw counts its integer part in an Int")
 }
 
@@ -115,7 +113,8 @@ pub fn Sample.to_float<S: Source + Owned>(
   edit bits: Bits<S>,
   mode: Round = :half_even,
 ) -> F64 fails S.Failure | OutOfBits {
-  encoded = bits.run((edit tape) => { floats.round(edit @digits, unscaled, :f64, mode, edit tape) })
+  encoded =
+    bits.run((edit tape) => { quick.unscaled_to_float(edit @digits, :f64, mode, edit tape) })
 
   F64.from_bits(encoded)
 }
@@ -126,7 +125,8 @@ pub fn Sample.to_f32<S: Source + Owned>(
   edit bits: Bits<S>,
   mode: Round = :half_even,
 ) -> F32 fails S.Failure | OutOfBits {
-  encoded = bits.run((edit tape) => { floats.round(edit @digits, unscaled, :f32, mode, edit tape) })
+  encoded =
+    bits.run((edit tape) => { quick.unscaled_to_float(edit @digits, :f32, mode, edit tape) })
 
   F32.from_bits(u32(encoded))
 }

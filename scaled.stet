@@ -56,7 +56,7 @@ pub fn Scaled.to_int<S: Source + Owned>(
   mode: Round = :half_even,
 ) -> Int fails S.Failure | OutOfBits | TooLarge {
   rounded = bits.run((edit tape) => {
-    rounding.to_integer(edit @sample.digits, affine_of(@scale), mode, edit tape)
+    quick.to_integer(edit @sample.digits, affine_of(@scale), mode, edit tape)
   })
 
   rounded.to_int() else fail TooLarge {}
@@ -82,7 +82,7 @@ pub fn Scaled.to_float<S: Source + Owned>(
   mode: Round = :half_even,
 ) -> F64 fails S.Failure | OutOfBits {
   encoded = bits.run((edit tape) => {
-    floats.round(edit @sample.digits, affine_of(@scale), :f64, mode, edit tape)
+    quick.to_float(edit @sample.digits, affine_of(@scale), :f64, mode, edit tape)
   })
 
   F64.from_bits(encoded)
@@ -95,7 +95,7 @@ pub fn Scaled.to_f32<S: Source + Owned>(
   mode: Round = :half_even,
 ) -> F32 fails S.Failure | OutOfBits {
   encoded = bits.run((edit tape) => {
-    floats.round(edit @sample.digits, affine_of(@scale), :f32, mode, edit tape)
+    quick.to_float(edit @sample.digits, affine_of(@scale), :f32, mode, edit tape)
   })
 
   F32.from_bits(u32(encoded))

@@ -16,7 +16,7 @@ pub inline fn is_above(edit x: Digits, affine: Affine, threshold: Ratio, edit ta
   }
 }
 
-pub inline fn is_less(
+pub fn is_less(
   edit x: Digits,
   x_affine: Affine,
   edit y: Digits,

@@ -20,14 +20,14 @@ inline fn Format.encode(self, units: u64, exponent: Int) -> u64 {
 inline fn Format.infinity(self) -> u64 { @encode(1 << @precision, @max_exponent) }
 
 // A float's sign, the rest of its bits, and the exponent of the unit that it was rounded to.
-data Rounded { is_negative: Bool, magnitude: u64, exponent: Int }
+pub data Rounded { is_negative: Bool, magnitude: u64, exponent: Int }
 
-inline fn Rounded.bits(self, format: Format) -> u64 {
+pub inline fn Rounded.bits(self, format: Format) -> u64 {
   @magnitude | (format.sign_bit * u64(@is_negative))
 }
 
 // Rounds a number that has this many whole halves of 2^exponent, which is its last place.
-inline fn Format.round(
+pub inline fn Format.round(
   self,
   is_negative: Bool,
   halves: u64,
@@ -57,13 +57,8 @@ inline fn Format.round_end(self, end: End, mode: Round) -> Rounded {
 }
 
 // Returns the bits of the float that x rounds to, once it's scaled.
-pub inline fn round(
-  edit x: Digits,
-  affine: Affine,
-  format: Format,
-  mode: Round,
-  edit tape: Tape,
-) -> u64 fails OutOfBits {
+pub fn to_float(edit x: Digits, affine: Affine, format: Format, mode: Round, edit tape: Tape) -> u64
+    fails OutOfBits {
   loop {
     (low_end, high_end) = ends(affine.interval(x))
     (low, high) = (format.round_end(low_end, mode), format.round_end(high_end, mode))

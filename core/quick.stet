@@ -1,0 +1,119 @@
+// Fast paths for numbers and scales that fit in machine words. Each gives the same answer as its
+// general version, from the same digits, and hands over to that when it meets anything unusual.
+
+import ./compare
+import ./digits { Digits, Packed }
+import ./floats { Format }
+import ./rounding { halves_to_add }
+import ./scale { Affine, unscaled }
+import ./tape as tapes { OutOfBits, Tape }
+import ./wide { Wide }
+
+pub inline fn unscaled_is_less(edit x: Digits, edit y: Digits, edit tape: Tape) -> Bool
+    fails OutOfBits {
+  while x is :packed(a) and y is :packed(b) and max(a.count(), b.count()) < 64 {
+    if a.is_negative() != b.is_negative() { return a.is_negative() }
+    common = min(a.count(), b.count())
+    (left, right) = (a.prefix() >> (a.count() - common), b.prefix() >> (b.count() - common))
+    if left != right { return (left < right) != a.is_negative() }
+    x.extend_to(edit tape, common + 1)
+    y.extend_to(edit tape, common + 1)
+  }
+
+  compare.is_less(edit x, unscaled, edit y, unscaled, edit tape)
+}
+
+// With no scale, a float's digits are the number's own. Rounding to nearest needs one more.
+pub inline fn unscaled_to_float(edit x: Digits, format: Format, mode: Round, edit tape: Tape) -> u64
+    fails OutOfBits {
+  wanted = format.precision + Int(halves_to_add(mode, false) == 1)
+  while x is :packed(packed) {
+    width = packed.prefix().bit_width()
+    exponent = width - packed.count() - format.precision
+    if exponent < format.min_exponent { break }
+    if width >= wanted {
+      halves = (2 * packed.prefix()) >> (width - format.precision)
+      return format.round(packed.is_negative(), halves, exponent, mode).bits(format)
+    }
+
+    x.extend_to(edit tape, packed.count() + wanted - width)
+  }
+
+  floats.to_float(edit x, unscaled, format, mode, edit tape)
+}
+
+pub inline fn to_float(
+  edit x: Digits,
+  affine: Affine,
+  format: Format,
+  mode: Round,
+  edit tape: Tape,
+) -> u64 fails OutOfBits {
+  width_exponent = affine.width_exponent()
+  while span_of(x, affine) is some(span) {
+    guess = Wide(span.high).bit_width() - span.divisor.bit_width() - span.shift - format.precision
+    if not (format.min_exponent <= guess < format.max_exponent - 1) { break }
+    (low, high) = span.units(guess - 1)
+    excess = u64(high).bit_width() - format.precision - 1
+    (least, most, exponent) = (u64(low) >> excess, u64(high) >> excess, guess + excess)
+
+    // Just under a power of two, floats are closer together than `exponent` says.
+    if least == (1 << format.precision) - 1 { break }
+    added = halves_to_add(mode, span.is_negative)
+    if (least + added) / 2 == (most + added) / 2 and least >= 1 << format.precision {
+      return format.round(span.is_negative, most, exponent, mode).bits(format)
+    }
+
+    x.extend_to(edit tape, max(width_exponent - exponent, x.count() + 1))
+  }
+
+  floats.to_float(edit x, affine, format, mode, edit tape)
+}
+
+pub inline fn to_integer(edit x: Digits, affine: Affine, mode: Round, edit tape: Tape) -> Wide
+    fails OutOfBits {
+  x.extend_to(edit tape, affine.width_exponent() - 1)
+  while span_of(x, affine) is some(span) {
+    (least, most) = span.units(-1)
+    added = halves_to_add(mode, span.is_negative)
+    rounded = (least + added) >> 1
+    if rounded == (most + added) >> 1 {
+      return Wide(if span.is_negative { -rounded } else { rounded })
+    }
+
+    x.extend_to(edit tape, x.count() + 1)
+  }
+
+  rounding.to_integer(edit x, affine, mode, edit tape)
+}
+
+// An interval on one side of zero. Its magnitudes are strictly between `low` and `high`, each
+// divided by divisor · 2^shift.
+data Span { is_negative: Bool, low: i128, high: i128, divisor: u64, shift: Size }
+
+// Returns none if the interval has numbers of both signs, or its ends might not fit in 126 bits.
+inline fn span_of(x: Digits, affine: Affine) -> Span? {
+  (prefix, count) = (try x.prefix().to_int(), x.count())
+  (factor, divisor) = (try affine.factor.to_int(), try affine.divisor.to_int())
+  :small(offset) = affine.offset else return none
+  if not (-(1 << 61) < factor < 1 << 61) or Wide(offset).bit_width() + count > 124 { return none }
+
+  slope = factor * (1 - 2 * Int(x.is_negative()))
+  low = i128(slope) * prefix + (offset <<% count) + min(slope, 0)
+  high = low + slope.abs()
+  span = Span { is_negative: false, low, high, divisor: u64(divisor), shift: affine.shift + count }
+  if low >= 0 { return span }
+  if high <= 0 { Span { ..span, is_negative: true, low: -high, high: -low } } else { none }
+}
+
+// The fewest and the most whole units of 2^exponent that its magnitudes have.
+inline fn Span.units(self, exponent: Int) -> (i128, i128) {
+  dropped = @shift + exponent
+  (low, high) = if dropped >= 0 {
+    (@low >> min(dropped, 127), (@high - 1) >> min(dropped, 127))
+  } else {
+    (@low << -dropped, (@high << -dropped) - 1)
+  }
+
+  if @divisor == 1 { (low, high) } else { (low / @divisor, high / @divisor) }
+}
