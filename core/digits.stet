@@ -77,8 +77,28 @@ pub inline fn Digits.has_one_at(self, index: Size) -> Bool {
   }
 }
 
+// Whether it has the sign, the integer part and all the digits that `earlier` has.
+pub spec fn Digits.continues(self, earlier: Digits) -> Bool {
+  more = @count() - earlier.count()
+  start = earlier.prefix().value()
+  @is_negative() == earlier.is_negative()
+    and more >= 0
+    and start * (1 << more) <= @prefix().value() < (start + 1) * (1 << more)
+}
+
 // Draws digits until there are at least `count`. If there are too few bits, it changes nothing.
 pub inline fn Digits.extend_to(edit self, edit tape: Tape, count: Int) fails OutOfBits {
+  claim @continues(old self)
+  claim fails == (count - (old self).count() > (old tape).remaining())
+  claim if succeeds {
+    @count() == max(count, (old self).count())
+  } else {
+    identical(self, old self)
+  }
+
+  // Each new digit uses up one bit.
+  claim tape.position - old tape.position == @count() - (old self).count()
+
   if count <= @count() { return }
   more = count - @count()
   if more > tape.remaining() { fail OutOfBits {} }
@@ -93,6 +113,8 @@ pub inline fn Digits.extend_to(edit self, edit tape: Tape, count: Int) fails Out
 }
 
 fn Digits.extend_long(edit self, edit tape: Tape, more: Size) fails OutOfBits {
+  proved require more <= tape.remaining()
+
   hint.no_inline()
   prefix = @prefix().shl(more).add(read_number(edit tape, more))
   if edit self is :long(long) {
@@ -105,17 +127,28 @@ fn Digits.extend_long(edit self, edit tape: Tape, more: Size) fails OutOfBits {
 
 // Reads any number of bits.
 fn read_number(edit tape: Tape, width: Size) -> Wide fails OutOfBits {
+  proved require width <= tape.remaining()
+  claim succeeds and 0 <= result.value() < 1 << width
+  claim tape.position == old tape.position + width
+
   if width <= max_width { return Wide(tape.read(width)) }
 
-  var limbs = List.filled(width.ceil_div(64), u64(0))
-  for i in reverse 0..limbs.size {
-    limb_width = min(64, width - 64 * i)
-    low_width = limb_width / 2
-    high = tape.read(limb_width - low_width)
-    limbs[i] = (high << low_width) + tape.read(low_width)
+  first = u8(tape.read(width % 8))
+  var bytes: List<u8> = [first]
+  for done in 0..width / 8 {
+    invariant bytes.size == done + 1 and bytes[0] == first
+    invariant tape.position == old tape.position + width % 8 + 8 * done
+    invariant tape.bytes == old tape.bytes
+
+    bytes.push(u8(tape.read(8)))
   }
 
-  Wide.from_big(Nat.from_limbs(limbs).to_integer())
+  proof big_endian_join([first], bytes[1..])
+  prove [first] + bytes[1..] == bytes
+  proof big.pow256_is_power_of_two(width / 8)
+  proof wide.power_is_shift(8 * (width / 8))
+  proof shift_of_sum(width % 8, 8 * (width / 8))
+  Wide.from_big(Nat.from_bytes(bytes).to_integer())
 }
 
 // The number that has the same digits before `index`, and then a 0.

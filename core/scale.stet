@@ -66,8 +66,31 @@ pub inline fn Affine.width_exponent(self) -> Int {
 // The numbers strictly between `low` and `high`, each divided by divisor · 2^shift.
 pub data Interval { low: Wide, high: Wide, divisor: Wide, shift: Size }
 
+// Scales the number that has x's sign and count of digits, and this prefix. The result is a
+// numerator over `denominator_for(x)`.
+pub spec fn Affine.numerator_at(self, x: Digits, prefix: Int) -> Int {
+  signed = if x.is_negative() { -prefix } else { prefix }
+  @factor.value() * signed + @offset.value() * (1 << x.count())
+}
+
+pub spec fn Affine.denominator_for(self, x: Digits) -> Int {
+  @divisor.value() * (1 << (@shift + x.count()))
+}
+
+// The numerators of what x is scaled to if its other digits are all 0s, or are all 1s.
+pub spec fn Affine.least(self, x: Digits) -> Int {
+  min(@numerator_at(x, x.prefix().value()), @numerator_at(x, x.prefix().value() + 1))
+}
+
+pub spec fn Affine.most(self, x: Digits) -> Int {
+  max(@numerator_at(x, x.prefix().value()), @numerator_at(x, x.prefix().value() + 1))
+}
+
 // Where x lies once it's scaled, whatever its other digits turn out to be.
 pub inline fn Affine.interval(self, x: Digits) -> Interval {
+  claim result.low.value() == @least(x) and result.high.value() == @most(x)
+  claim result.divisor.value() == @divisor.value() and result.shift == @shift + x.count()
+
   slope = if x.is_negative() { @factor.negated() } else { @factor }
   start = slope.mul(x.prefix()).add(@offset.shl(x.count()))
   end = start.add(slope)

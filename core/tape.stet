@@ -34,6 +34,9 @@ pub fn Tape.drop_used(edit self) -> Size {
 
 // Returns the next bits as a number, without using them up, or none if there are too few.
 pub inline fn Tape.peek(self, width: Width) -> u64? {
+  claim (result is none) == (width > @remaining())
+  claim if result is some(bits) { bits < 1 << width }
+
   if width > @remaining() { return none }
   at = @position / 8
   word = @bytes.be64(at) else last_word(@bytes[at..])
@@ -53,6 +56,12 @@ fn last_word(bytes: [u8]) -> u64 {
 }
 
 pub inline fn Tape.read(edit self, width: Width) -> u64 fails OutOfBits {
+  // It never reads past the end, and never reads a bit twice.
+  claim fails == (old @position + width > 8 * @bytes.size)
+  claim @position == old @position + if succeeds { width } else { 0 }
+  claim @bytes == old @bytes
+  claim if succeeds { result < 1 << width }
+
   bits = @peek(width) else fail OutOfBits {}
   @position += width
   bits

@@ -6,6 +6,13 @@ import hint
 // A number is `large` only if it can't be `small`, so `==` compares values.
 pub type Wide = small(i128) | large(Integer)
 
+pub spec fn Wide.value(self) -> Int {
+  match self {
+    :small(n) => n
+    :large(n) => n.value()
+  }
+}
+
 pub fn Wide.new(n: i128) -> Wide { :small(n) }
 
 pub fn Wide.from_big(take n: Integer) -> Wide {
@@ -60,11 +67,15 @@ pub fn Wide.has_bit(self, index: Size) -> Bool {
 }
 
 pub inline fn Wide.is_at_most(self, other: Wide) -> Bool {
+  claim result == (@value() <= other.value())
+
   if self is :small(a) and other is :small(b) { return a <= b }
   large_is_at_most(self, other)
 }
 
 pub inline fn Wide.add(self, other: Wide) -> Wide {
+  claim result.value() == @value() + other.value()
+
   if self is :small(a) and other is :small(b) and a.checked_add(b) is some(sum) {
     return :small(sum)
   }
@@ -73,6 +84,8 @@ pub inline fn Wide.add(self, other: Wide) -> Wide {
 }
 
 pub inline fn Wide.negated(self) -> Wide {
+  claim result.value() == -@value()
+
   if self is :small(n) and n != i128.min_value() { return :small(-n) }
   large_mul(self, Wide(-1))
 }
@@ -82,15 +95,17 @@ pub inline fn Wide.abs(self) -> Wide {
 }
 
 pub inline fn Wide.mul(self, other: Wide) -> Wide {
+  claim result.value() == @value() * other.value()
+
   if @to_int() is some(a) and other.to_int() is some(b) { return :small(i128(a) * b) }
   large_mul(self, other)
 }
 
 // Multiplies by 2^count.
 pub inline fn Wide.shl(self, count: Size) -> Wide {
-  if self is :small(n) and count < 127 and (n <<% count) >> count == n {
-    return :small(n <<% count)
-  }
+  claim result.value() == @value() * (1 << count)
+
+  if self is :small(n) and count < 127 and (n <<% count) >> count == n { return :small(n << count) }
 
   large_shl(self, count)
 }
@@ -139,6 +154,8 @@ fn large_mul(a: Wide, b: Wide) -> Wide {
 }
 
 fn large_shl(n: Wide, count: Size) -> Wide {
+  claim result.value() == n.value() * (1 << count) by { power_is_shift(count) }
+
   hint.no_inline()
   Wide.from_big(n.to_big().shl(count))
 }
@@ -147,4 +164,14 @@ fn large_floor_div(n: Wide, divisor: Wide) -> Wide {
   hint.no_inline()
   division = n.to_big().div_rem_floor(divisor.to_big()) else panic("a divisor is never zero")
   Wide.from_big(division.quotient)
+}
+
+pub proof fn power_is_shift(n: Int) {
+  require n >= 0
+  claim big.power(2, n) == 1 << n
+
+  if n > 0 {
+    power_is_shift(n - 1)
+    shift_of_sum(1, n - 1)
+  }
 }
