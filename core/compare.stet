@@ -74,8 +74,6 @@ proof fn aligning_keeps_order(a: Interval, b: Interval) {
   }
 
   common = min(a.shift, b.shift)
-  shift_of_sum(shift - a.shift, common)
-  shift_of_sum(shift - b.shift, common)
   prove left * (1 << common) == a.high.value() * (b.divisor.value() * (1 << b.shift))
   prove right * (1 << common) == b.low.value() * (a.divisor.value() * (1 << a.shift))
 }

@@ -138,7 +138,6 @@ fn read_number(edit tape: Tape, width: Size) -> Wide fails OutOfBits {
   for done in 0..width / 8 {
     invariant bytes.size == done + 1 and bytes[0] == first
     invariant tape.position == old tape.position + width % 8 + 8 * done
-    invariant tape.bytes == old tape.bytes
 
     bytes.push(u8(tape.read(8)))
   }

@@ -170,8 +170,5 @@ pub proof fn power_is_shift(n: Int) {
   require n >= 0
   claim big.power(2, n) == 1 << n
 
-  if n > 0 {
-    power_is_shift(n - 1)
-    shift_of_sum(1, n - 1)
-  }
+  if n > 0 { power_is_shift(n - 1) }
 }
