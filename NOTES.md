@@ -14,3 +14,13 @@
    had if they'd been there from the start.
 6. A comparison or a rounding draws digits only while its answer is still open.
 7. A sample usually takes two words, and nothing on the heap.
+
+## Other rules
+- Each byte is used from its highest bit down. A `Source` is read a few thousand bytes ahead, and
+  `used()` counts only the bits that calls have consumed.
+- A draw that runs out puts its bits back. Any other call keeps the digits that it had drawn.
+- A zero denominator, a scale factor of zero, an infinity and a NaN fail with `BadNumber`. A negative
+  factor is allowed.
+- Floats underflow and overflow as IEEE 754 says: to a signed zero, and to an infinity or, toward
+  zero, the largest float. A decimal that rounds to zero has no sign.
+- `to_int` on a scaled sample fails with `TooLarge` if the rounded number doesn't fit in an Int.
