@@ -74,16 +74,16 @@ bench/main.stet measured these on one core of an AMD EPYC, including the generat
 
 | | Exponential | Normal |
 |-|-|-|
-| Draw | 14 ns, 7.2 bits | 69 ns, 29 bits |
-| Draw and round to an F64 | 22 ns, 60 bits | 84 ns, 82 bits |
-| Draw, scale and round to an F64 | 150 ns, 61 bits | 150 ns, 77 bits |
+| Draw | 14 ns, 7.2 bits | 72 ns, 29 bits |
+| Draw and round to an F64 | 22 ns, 60 bits | 85 ns, 82 bits |
+| Draw, scale and round to an F64 | 155 ns, 61 bits | 155 ns, 77 bits |
 
 `refine` draws a billion digits in under a second. Drawing n digits one at a time, as a comparison does while it's tied, takes time in proportion to n²: a third of a second for 300,000.
 
 ## What's proved
 These are about calls that return. The indexes and sums that aren't proved are checked at run time.
 - The step that adds digits to a sample keeps its sign, its integer part and its earlier digits, and uses up one bit for each new digit. It fails exactly when too few bits are held, and then leaves the sample as it was.
-- A read of random bits fails exactly when it would go past the last one.
+- Reading a given number of random bits fails exactly when it would go past the last one.
 - `is_above`, and `is_less_than` on a `Scaled`, answer only when every continuation agrees. That's proved of the loops that compare. Making their ratios and scales, and the methods that call them, are only tested.
 
 ## What's only tested

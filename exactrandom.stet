@@ -113,9 +113,7 @@ pub fn Sample.to_float<S: Source + Owned>(
   edit bits: Bits<S>,
   mode: Round = :half_even,
 ) -> F64 fails S.Failure | OutOfBits {
-  encoded =
-    bits.run((edit tape) => { quick.unscaled_to_float(edit @digits, :f64, mode, edit tape) })
-
+  encoded = bits.run((edit tape) => quick.unscaled_to_float(edit @digits, :f64, mode, edit tape))
   F64.from_bits(encoded)
 }
 
@@ -125,8 +123,6 @@ pub fn Sample.to_f32<S: Source + Owned>(
   edit bits: Bits<S>,
   mode: Round = :half_even,
 ) -> F32 fails S.Failure | OutOfBits {
-  encoded =
-    bits.run((edit tape) => { quick.unscaled_to_float(edit @digits, :f32, mode, edit tape) })
-
+  encoded = bits.run((edit tape) => quick.unscaled_to_float(edit @digits, :f32, mode, edit tape))
   F32.from_bits(u32(encoded))
 }

@@ -5,7 +5,6 @@
 // likely to be anywhere there. So each further digit is just the next random bit.
 
 import big { Nat }
-import hint
 import ./tape as tapes { OutOfBits, Tape, max_width }
 import ./wide { Wide }
 
@@ -115,7 +114,6 @@ pub inline fn Digits.extend_to(edit self, edit tape: Tape, count: Int) fails Out
 fn Digits.extend_long(edit self, edit tape: Tape, more: Size) fails OutOfBits {
   proved require more <= tape.remaining()
 
-  hint.no_inline()
   prefix = @prefix().shl(more).add(read_number(edit tape, more))
   if edit self is :long(long) {
     long.prefix = prefix

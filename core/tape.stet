@@ -1,7 +1,5 @@
 // The random bits that the caller has supplied, and how many of them have been used.
 
-import hint
-
 pub data OutOfBits {}
 
 OutOfBits is Shown {
@@ -49,7 +47,6 @@ pub inline fn Tape.peek(self, width: Width) -> u64? {
 fn last_word(bytes: [u8]) -> u64 {
   require bytes.size < 8
 
-  hint.no_inline()
   var word = u64(0)
   for i, byte in bytes { word |= u64(byte) <<% (56 - 8 * i) }
   word

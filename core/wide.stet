@@ -1,7 +1,6 @@
 // Integers of any size, which only use the heap if they don't fit in 128 bits.
 
 import big { Integer }
-import hint
 
 // A number is `large` only if it can't be `small`, so `==` compares values.
 pub type Wide = small(i128) | large(Integer)
@@ -132,20 +131,13 @@ pub fn Wide.gcd(self, other: Wide) -> Wide {
   Wide.from_big(@to_big().magnitude.gcd(other.to_big().magnitude).to_integer())
 }
 
-// The rare cases are kept out of line, so that the usual ones are short enough to inline.
+// The rare cases have their own functions, so that the usual ones are short enough to inline.
 
-fn large_is_at_most(a: Wide, b: Wide) -> Bool {
-  hint.no_inline()
-  a.to_big().compare(b.to_big()) <= 0
-}
+fn large_is_at_most(a: Wide, b: Wide) -> Bool { a.to_big().compare(b.to_big()) <= 0 }
 
-fn large_add(a: Wide, b: Wide) -> Wide {
-  hint.no_inline()
-  Wide.from_big(a.to_big().add(b.to_big()))
-}
+fn large_add(a: Wide, b: Wide) -> Wide { Wide.from_big(a.to_big().add(b.to_big())) }
 
 fn large_mul(a: Wide, b: Wide) -> Wide {
-  hint.no_inline()
   if a is :small(m) and b is :small(n) and m.checked_mul(n) is some(product) {
     return :small(product)
   }
@@ -156,12 +148,10 @@ fn large_mul(a: Wide, b: Wide) -> Wide {
 fn large_shl(n: Wide, count: Size) -> Wide {
   claim result.value() == n.value() * (1 << count) by { power_is_shift(count) }
 
-  hint.no_inline()
   Wide.from_big(n.to_big().shl(count))
 }
 
 fn large_floor_div(n: Wide, divisor: Wide) -> Wide {
-  hint.no_inline()
   division = n.to_big().div_rem_floor(divisor.to_big()) else panic("a divisor is never zero")
   Wide.from_big(division.quotient)
 }
