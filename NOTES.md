@@ -18,7 +18,9 @@
 ## Other rules
 - Each byte is used from its highest bit down. A `Source` is read a few thousand bytes ahead, and
   `used()` counts only the bits that calls have consumed.
-- A draw that runs out puts its bits back. Any other call keeps the digits that it had drawn.
+- A draw that runs out keeps every bit that was left, and the next draw of the same curve from that
+  `Bits` starts with them. No other call gets them, and `used()` counts them once that draw is
+  finished. Any other call that runs out keeps the digits that it had drawn.
 - A zero denominator, a scale factor of zero, an infinity and a NaN fail with `BadNumber`. A negative
   factor is allowed.
 - Floats underflow and overflow as IEEE 754 says: to a signed zero, and to an infinity or, toward

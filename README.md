@@ -67,6 +67,8 @@ fn main() {
 
 **After `OutOfBits`, call `bits.feed(more_bytes)` and repeat the same call.** You get the answer that you'd have had with all the bytes from the start. Don't start again on a new `Bits`: large samples take more bits, so giving up on unfinished draws thins the tails.
 
+You can make other calls before you repeat it, and they bias nothing. An unfinished draw keeps its bits for the next draw of that curve, so other calls only get bits that nothing has looked at. The repeat goes on with the bits that they leave, so its answer may differ, but it's just as exact.
+
 No call has a limit on its bits, since that would cut the tails too. So a source that's stuck on a pattern, and never ends, can keep a call running until memory runs out.
 
 ## Speed

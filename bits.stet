@@ -30,7 +30,13 @@ const min_refill_bytes = 4096
 
 // The random bits that samples are made from. It can't be copied, since a copy would use the same
 // bits again.
-pub unique type Bits<S: Source + Owned> { source: S, tape: Tape, dropped: Int = 0 }
+pub unique type Bits<S: Source + Owned> {
+  source: S,
+  tape: Tape,
+  dropped: Int = 0,
+  // For each curve, the bits that its last draw took if that ran out.
+  unfinished: [Tape; 2] = [Tape.new([]), Tape.new([])],
+}
 
 // Takes bits from a source, which is read a few thousand bytes ahead.
 pub fn bits_from<S: Source + Owned>(take source: S) -> Bits<S> {
@@ -48,22 +54,49 @@ pub fn Bits.feed(edit self, bytes: [u8]) {
   @tape.append(bytes)
 }
 
-// How many bits have been used so far.
-pub fn Bits.used(self) -> Int { @dropped + @tape.position }
+// How many bits have been used so far. Those of a draw that ran out count once it's finished.
+pub fn Bits.used(self) -> Int {
+  @dropped + @tape.position - @unfinished[0].remaining() - @unfinished[1].remaining()
+}
 
 // Runs a step, and repeats it with more bits each time that it runs out, while the source has any.
 inline fn Bits.run<S: Source + Owned, R>(edit self, step: fn(edit Tape) -> R fails OutOfBits) -> R {
   loop {
     return step(edit @tape) catch _ {
-      @refill()
+      @refill(held: @tape.remaining())
       continue
     }
   }
 }
 
-fn Bits.refill(edit self) {
+inline fn Bits.sample(edit self, curve: Curve) -> Digits {
+  if @unfinished[Int(curve)].remaining() > 0 { return @finish_sample(curve) }
+  @tape.all_or_nothing((edit tape) => curve.draw(edit tape)) catch _ { @finish_sample(curve) }
+}
+
+// A draw that runs out keeps the bits that it took, and the next draw of its curve starts with
+// them.
+// - Starting again on new bits would thin the tail, since large numbers take more bits.
+// - No other call can have them, since bits that are known to leave a draw unfinished aren't fair.
+fn Bits.finish_sample(edit self, curve: Curve) -> Digits {
+  loop {
+    var joined = @unfinished[Int(curve)].followed_by(@tape)
+    digits = joined.all_or_nothing((edit tape) => curve.draw(edit tape)) catch _ {
+      @unfinished[Int(curve)] = joined
+      @tape.skip(@tape.remaining())
+      @refill(held: @unfinished[Int(curve)].remaining())
+      continue
+    }
+
+    @unfinished[Int(curve)] = Tape.new([])
+    @tape.skip(@tape.remaining() - joined.remaining())
+    return digits
+  }
+}
+
+fn Bits.refill(edit self, held: Size) {
   // Doubling what's held keeps a very long draw from being repeated many times.
-  bytes = @source.next_bytes(max(min_refill_bytes, @tape.remaining() / 8))
+  bytes = @source.next_bytes(max(min_refill_bytes, held / 8))
   if bytes.is_empty() { fail OutOfBits {} }
   @feed(bytes)
 }

@@ -33,3 +33,12 @@ test "a source's failure reaches the caller, and loses no bits" {
   expect bits.run((edit tape) => tape.read(24)) fails Unplugged {}
   expect bits.run((edit tape) => tape.read(24)) == 0x01_03_04
 }
+
+test "a draw that a source's failure stops keeps its bits from other calls, and then goes on" {
+  // The source gives 0b0000_0001, fails, and then gives 3, 4, 5 and so on.
+  var bits = bits_from(Device {}), whole = bits_of([1, 4, 5, 6, 7, 8, 9, 10])
+  expect exponential(edit bits) fails Unplugged {}
+  expect bits.run((edit tape) => tape.read(8)) == 3
+  expect "{exponential(edit bits)}" == "{exponential(edit whole)}"
+  expect bits.used() == whole.used() + 8
+}

@@ -7,7 +7,7 @@ part bits, scaled
 import random
 import ./core/compare
 import ./core/digits { Digits }
-import ./core/draw
+import ./core/draw { Curve }
 import ./core/quick
 import ./core/ratio
 import ./core/rounding
@@ -34,18 +34,12 @@ pub Sample is Shown {
 
 // Draws from the exponential distribution with mean 1.
 pub fn exponential<S: Source + Owned>(edit bits: Bits<S>) -> Sample fails S.Failure | OutOfBits {
-  bits.sample(draw.exponential)
+  Sample { digits: bits.sample(:exponential) }
 }
 
 // Draws from the normal distribution with mean 0 and standard deviation 1.
 pub fn normal<S: Source + Owned>(edit bits: Bits<S>) -> Sample fails S.Failure | OutOfBits {
-  bits.sample(draw.normal)
-}
-
-// A draw that runs out has to put its bits back. Large numbers take more bits than small ones, so
-// starting again on new bits would thin the tail.
-inline fn Bits.sample(edit self, sampler: fn(edit Tape) -> Digits fails OutOfBits) -> Sample {
-  Sample { digits: @run((edit tape) => tape.all_or_nothing(sampler)) }
+  Sample { digits: bits.sample(:normal) }
 }
 
 pub fn Sample.is_negative(self) -> Bool { @digits.is_negative() }

@@ -13,7 +13,16 @@ const quick_integer = Shortcut(normal_integer)
 // Nearly all of a normal number's candidates have an integer part of 0, 1 or 2.
 const quick_fractions = List.filled_by(3, k => Shortcut((edit tape) => normal_above(edit tape, k)))
 
-pub inline fn exponential(edit tape: Tape) -> Digits fails OutOfBits {
+pub type Curve = exponential | normal
+
+pub inline fn Curve.draw(self, edit tape: Tape) -> Digits fails OutOfBits {
+  match self {
+    :exponential => exponential(edit tape)
+    :normal => normal(edit tape)
+  }
+}
+
+inline fn exponential(edit tape: Tape) -> Digits fails OutOfBits {
   quick_exponential.run(edit tape, (edit rest) => exponential_by_halves(edit rest))
     else panic("this step always gives a number")
 }
@@ -39,7 +48,7 @@ fn exponential_below_half(edit tape: Tape) -> Digits? fails OutOfBits {
 
 // Karney's Algorithm N. With an integer part k and a fraction x, the density e^(-(k + x)²/2) is
 // e^(-k²/2) · e^(-kx) · e^(-x²/2). A candidate has to pass trials for each of those factors.
-pub fn normal(edit tape: Tape) -> Digits fails OutOfBits {
+fn normal(edit tape: Tape) -> Digits fails OutOfBits {
   loop {
     k = (quick_integer.run(edit tape, normal_integer) else continue).integer_part()
     candidate = if k < quick_fractions.size {

@@ -30,6 +30,31 @@ pub fn Tape.drop_used(edit self) -> Size {
   8 * count
 }
 
+// Uses up bits without reading them.
+pub fn Tape.skip(edit self, count: Size) {
+  require count <= @remaining()
+
+  @position += count
+}
+
+// A tape that has this one's unread bits, and then those of `next`.
+pub fn Tape.followed_by(self, next: Tape) -> Tape {
+  // These bits move along, to end where the first unread bit of `next` is in its byte.
+  (at, offset) = (next.position / 8, next.position % 8)
+  var bytes = List<u8>(), carry = u8(0)
+  for byte in @bytes {
+    bytes.push(carry | (byte >> offset))
+    carry = u8.wrap(u16(byte) << (8 - offset))
+  }
+
+  bytes.extend(next.bytes[at..])
+  if offset > 0 {
+    bytes[@bytes.size] = carry | (next.bytes[at] & (u8(0xff) >> offset))
+  }
+
+  Tape { bytes, position: @position + offset }
+}
+
 // Returns the next bits as a number, without using them up, or none if there are too few.
 pub inline fn Tape.peek(self, width: Width) -> u64? {
   claim (result is none) == (width > @remaining())

@@ -36,3 +36,14 @@ test "the end of the tape doesn't end a run of zeros" {
   expect tape.all_or_nothing((edit rest) => rest.read_zeros()) fails OutOfBits {}
   expect tape.position == 0
 }
+
+fn unread_bits(tape: Tape) -> Text {
+  copy tape.bytes.map(byte => u64(byte).to_radix(2, 8)).join("")[tape.position..]
+}
+
+test "joined tapes have the unread bits of both" (a: List<u8>, b: List<u8>, skipped: (u8, u8)) {
+  var first = Tape.new(a), second = Tape.new(b)
+  first.skip(skipped.0 % (first.remaining() + 1))
+  second.skip(skipped.1 % (second.remaining() + 1))
+  expect unread_bits(first.followed_by(second)) == unread_bits(first) + unread_bits(second)
+}
