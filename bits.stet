@@ -37,19 +37,32 @@ pub unique type Bits<S: Source + Owned> {
   // For each curve, the bits that its last draw took if that ran out.
   unfinished: [Tape; 2] = [Tape.new([]), Tape.new([])],
 }
+  claim @dropped == @tape.dropped.size
+
+// Every bit that it has ever been given, in order.
+pub spec fn Bits.supplied(self) -> [u8] { @tape.supplied() }
+
+// How many of those have gone to a call, including those that unfinished draws have.
+pub spec fn Bits.taken(self) -> Int { @tape.taken() }
 
 // Takes bits from a source, which is read a few thousand bytes ahead.
 pub fn bits_from<S: Source + Owned>(take source: S) -> Bits<S> {
+  claim result.supplied() == [] and result.taken() == 0
+
   Bits { source, tape: Tape.new([]) }
 }
 
 // Takes bits from these bytes and no others, starting at the highest bit of the first.
 pub fn bits_of(take bytes: List<u8>) -> Bits<NoSource> {
+  claim result.supplied() == bits_in(bytes) and result.taken() == 0
+
   Bits { source: NoSource {}, tape: Tape.new(bytes) }
 }
 
 // Adds bytes, to be used after those that are already held.
 pub fn Bits.feed(edit self, bytes: [u8]) {
+  claim @supplied() == (old self).supplied() + bits_in(bytes) and @taken() == (old self).taken()
+
   @dropped += @tape.drop_used()
   @tape.append(bytes)
 }
@@ -95,8 +108,18 @@ fn Bits.finish_sample(edit self, curve: Curve) -> Digits {
 }
 
 fn Bits.refill(edit self, held: Size) {
+  claim @taken() == (old self).taken()
+  claim if succeeds {
+    (old self).supplied().is_prefix_of(@supplied())
+  } else {
+    @supplied() == (old self).supplied()
+  }
+
   // Doubling what's held keeps a very long draw from being repeated many times.
   bytes = @source.next_bytes(max(min_refill_bytes, held / 8))
   if bytes.is_empty() { fail OutOfBits {} }
   @feed(bytes)
+
+  // It adds just what the source gave. This is a step, since a claim can't name a trait's member.
+  prove @supplied() == (old self).supplied() + bits_in(bytes)
 }

@@ -5,6 +5,7 @@ pub module
 part bits, scaled
 
 import random
+import ./core/binary { bits_in }
 import ./core/compare
 import ./core/digits { Digits }
 import ./core/draw { Curve }

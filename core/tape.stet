@@ -1,5 +1,9 @@
 // The random bits that the caller has supplied, and how many of them have been used.
 
+part proofs/tape
+
+import ./binary { bit_at, bits_in, number_of }
+
 pub data OutOfBits {}
 
 OutOfBits is Shown {
@@ -12,19 +16,42 @@ pub const max_width = 56
 pub type Width = Int where 0 <= it <= max_width
 
 // Each byte is read from its highest bit to its lowest. The position counts bits.
-pub type Tape { pub readonly bytes: List<u8>, pub readonly position: Size }
-  where position <= 8 * bytes.size
+pub type Tape {
+  pub readonly bytes: List<u8>,
+  pub readonly position: Size,
+  // The bits that came before `bytes`, which were used and then dropped.
+  pub readonly dropped: ProofOnly<List<u8>> = proof_only([]),
+} where position <= 8 * bytes.size
+
+// Every bit that it has ever been given, in order.
+pub spec fn Tape.supplied(self) -> [u8] { @dropped + bits_in(@bytes) }
+
+// How many of those have been taken.
+pub spec fn Tape.taken(self) -> Int { @dropped.size + @position }
+
+pub spec fn Tape.unread(self) -> [u8] { bits_in(@bytes)[@position..] }
 
 pub fn Tape.new(take bytes: List<u8>) -> Tape { Tape { bytes, position: 0 } }
 
 pub fn Tape.remaining(self) -> Size { 8 * @bytes.size - @position }
 
 // Adds bytes after those that are unread.
-pub fn Tape.append(edit self, bytes: [u8]) { @bytes.extend(bytes) }
+pub fn Tape.append(edit self, bytes: [u8]) {
+  claim @supplied() == (old self).supplied() + bits_in(bytes) and @taken() == (old self).taken()
+
+  proof binary.bits_of_joined(@bytes, bytes)
+  @bytes.extend(bytes)
+}
 
 // Drops the bytes that are used up, and returns how many bits they had.
 pub fn Tape.drop_used(edit self) -> Size {
+  claim @supplied() == (old self).supplied() and @taken() == (old self).taken()
+  claim result == @dropped.size - old @dropped.size
+
   count = @position / 8
+  proof binary.bits_of_joined(@bytes[..count], @bytes[count..])
+  prove @bytes[..count] + @bytes[count..] == @bytes
+  @dropped = proof_only(@dropped + bits_in(@bytes[..count]))
   @position %= 8
   @bytes.remove_range(0, count)
   8 * count
@@ -39,41 +66,106 @@ pub fn Tape.skip(edit self, count: Size) {
 
 // A tape that has this one's unread bits, and then those of `next`.
 pub fn Tape.followed_by(self, next: Tape) -> Tape {
+  claim result.unread() == @unread() + next.unread()
+
   // These bits move along, to end where the first unread bit of `next` is in its byte.
   (at, offset) = (next.position / 8, next.position % 8)
-  var bytes = List<u8>(), carry = u8(0)
-  for byte in @bytes {
-    bytes.push(carry | (byte >> offset))
-    carry = u8.wrap(u16(byte) << (8 - offset))
+  var bytes = List<u8>(), previous = u8(0)
+  for done, byte in @bytes {
+    invariant bytes.size == done and (done == 0 or previous == @bytes[done - 1])
+    invariant every i in offset..8 * done { bit_at(bytes, i) == bit_at(@bytes, i - offset) }
+
+    bytes.push(straddle(previous, byte, offset))
+    previous = byte
   }
 
-  bytes.extend(next.bytes[at..])
+  spec moved = bytes
   if offset > 0 {
-    bytes[@bytes.size] = carry | (next.bytes[at] & (u8(0xff) >> offset))
+    bytes.push(straddle(previous, next.bytes[at] <<% offset, offset))
   }
 
+  spec head = bytes
+  prove every i in offset..8 * @bytes.size + offset {
+    bit_at(head, i) == bit_at(@bytes, i - offset)
+  }
+
+  prove if offset > 0 {
+    bits_in(head)[8 * @bytes.size + offset..] == bits_in(next.bytes)[next.position..8 * at + 8]
+  } by {
+    prove every i in offset..8 {
+      bit_at(head, 8 * @bytes.size + i) == bit_at(next.bytes, 8 * at + i)
+    }
+
+    prove every i in 0..8 - offset {
+      bits_in(head)[8 * @bytes.size + offset..][i]
+        == bits_in(next.bytes)[next.position..8 * at + 8][i]
+    }
+  }
+
+  prove bits_in(head)[@position + offset..8 * @bytes.size + offset] == @unread() by {
+    prove every i in 0..@unread().size {
+      bits_in(head)[@position + offset..8 * @bytes.size + offset][i] == @unread()[i]
+    }
+  }
+
+  whole = at + Int(offset > 0)
+  bytes.extend(next.bytes[whole..])
+  proof binary.bits_of_joined(head, next.bytes[whole..])
+  proof binary.bits_of_joined(next.bytes[..whole], next.bytes[whole..])
+  prove next.bytes[..whole] + next.bytes[whole..] == next.bytes
+  prove bits_in(bytes) == bits_in(head) + bits_in(next.bytes)[8 * whole..]
   Tape { bytes, position: @position + offset }
+}
+
+// The last `count` bits of one byte, and then the first bits of the next.
+fn straddle(first: u8, second: u8, count: Size) -> u8 {
+  require count < 8
+  claim every i in 0..8 {
+    (result >> (7 - i)) % 2
+      == if i < count { (first >> (count - 1 - i)) % 2 } else { (second >> (7 - i + count)) % 2 }
+  } by bits
+
+  u8.wrap((256 * u16(first) + second) >> count)
 }
 
 // Returns the next bits as a number, without using them up, or none if there are too few.
 pub inline fn Tape.peek(self, width: Width) -> u64? {
   claim (result is none) == (width > @remaining())
   claim if result is some(bits) { bits < 1 << width }
+  claim if result is some(bits) { bits == number_of(@unread()[..width]) }
 
   if width > @remaining() { return none }
   at = @position / 8
   word = @bytes.be64(at) else last_word(@bytes[at..])
 
+  prove every i in 0..min(8, @bytes.size - at) { byte_of(word, i) == @bytes[at + i] }
+
   // The shift is in two parts, since a width of 0 would need one of 64.
-  ((word <<% (@position % 8)) >> 1) >> (63 - width)
+  bits = ((word <<% (@position % 8)) >> 1) >> (63 - width)
+  prove every i in 0..width { @unread()[..width][i] == (bits >> (width - 1 - i)) % 2 } by {
+    bit_of_field(word, @position % 8, width, i)
+    prove (@position + i) / 8 == at + (@position % 8 + i) / 8
+    prove (@position + i) % 8 == (@position % 8 + i) % 8
+  }
+
+  proof binary.word_is_its_bits(bits, @unread()[..width])
+  bits
 }
 
 // Puts the last few bytes of a tape at the top of a word.
 fn last_word(bytes: [u8]) -> u64 {
   require bytes.size < 8
+  claim every i in 0..bytes.size { byte_of(result, i) == bytes[i] }
 
   var word = u64(0)
-  for i, byte in bytes { word |= u64(byte) <<% (56 - 8 * i) }
+  for i, byte in bytes {
+    invariant every j in 0..8 {
+      byte_of(word, j) == if j < i { bytes[j] } else { 0 }
+    }
+
+    word |= u64(byte) <<% (56 - 8 * i)
+  }
+
   word
 }
 
@@ -82,7 +174,9 @@ pub inline fn Tape.read(edit self, width: Width) -> u64 fails OutOfBits {
   claim fails == (old @position + width > 8 * @bytes.size)
   claim @position == old @position + if succeeds { width } else { 0 }
   claim @bytes == old @bytes
-  claim if succeeds { result < 1 << width }
+  claim if succeeds {
+    result < 1 << width and result == number_of((old self).unread()[..width])
+  }
 
   bits = @peek(width) else fail OutOfBits {}
   @position += width
@@ -91,6 +185,9 @@ pub inline fn Tape.read(edit self, width: Width) -> u64 fails OutOfBits {
 
 // Reads up to and including the next 1, and returns how many 0s came before it.
 pub inline fn Tape.read_zeros(edit self) -> Size fails OutOfBits {
+  claim @position >= old @position
+  claim if succeeds { @position == old @position + result + 1 }
+
   start = @position
   while @remaining() > 0 {
     width = min(@remaining(), max_width)
@@ -107,6 +204,8 @@ pub inline fn Tape.read_zeros(edit self) -> Size fails OutOfBits {
 // Runs a step, and puts back the bits that it read if there weren't enough for it to finish.
 pub inline fn Tape.all_or_nothing<R>(edit self, step: fn(edit Tape) -> R fails OutOfBits) -> R
     fails OutOfBits {
+  claim if fails { @position == old @position }
+
   start = @position
   step(edit self) catch e {
     @position = start

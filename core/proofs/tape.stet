@@ -1,0 +1,14 @@
+part of tape
+
+// Byte 0 is the highest.
+spec fn byte_of(word: u64, index: Int) -> u8 {
+  require 0 <= index < 8
+
+  u8.wrap(word >> (56 - 8 * index))
+}
+
+proof fn bit_of_field(word: u64, skipped: Int, width: Int, index: Int) {
+  require 0 <= skipped < 8, 0 <= index < width <= max_width
+  claim ((((word <<% skipped) >> 1) >> (63 - width)) >> (width - 1 - index)) % 2
+    == (byte_of(word, (skipped + index) / 8) >> (7 - (skipped + index) % 8)) % 2 by bits
+}
