@@ -5,6 +5,7 @@
 // likely to be anywhere there. So each further digit is just the next random bit.
 
 import big { Nat }
+import ./arithmetic
 import ./tape as tapes { OutOfBits, Tape, max_width }
 import ./wide { Wide }
 
@@ -143,8 +144,10 @@ fn read_number(edit tape: Tape, width: Size) -> Wide fails OutOfBits {
   proof big_endian_join([first], bytes[1..])
   prove [first] + bytes[1..] == bytes
   proof big.pow256_is_power_of_two(width / 8)
-  proof wide.power_is_shift(8 * (width / 8))
+  proof arithmetic.power_is_shift(8 * (width / 8))
   proof shift_of_sum(width % 8, 8 * (width / 8))
+  prove big_endian(bytes) < (first + 1) * (1 << (8 * (width / 8)))
+  proof arithmetic.multiplying_keeps_order(first + 1, 1 << (width % 8), 1 << (8 * (width / 8)))
   Wide.from_big(Nat.from_bytes(bytes).to_integer())
 }
 

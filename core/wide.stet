@@ -1,9 +1,12 @@
 // Integers of any size, which only use the heap if they don't fit in 128 bits.
 
 import big { Integer }
+import ./arithmetic { has_width, is_quotient, power_is_shift }
 
 // A number is `large` only if it can't be `small`, so `==` compares values.
-pub type Wide = small(i128) | large(Integer)
+pub type Wide = small(i128) | large(Large)
+
+type Large = Integer where it.to_i128() is none
 
 pub spec fn Wide.value(self) -> Int {
   match self {
@@ -15,10 +18,14 @@ pub spec fn Wide.value(self) -> Int {
 pub fn Wide.new(n: i128) -> Wide { :small(n) }
 
 pub fn Wide.from_big(take n: Integer) -> Wide {
+  claim result.value() == n.value()
+
   if n.to_i128() is some(small) { :small(small) } else { :large(n) }
 }
 
 pub fn Wide.to_big(self) -> Integer {
+  claim result.value() == @value()
+
   match self {
     :small(n) => Integer.from_i128(n)
     :large(n) => n
@@ -26,19 +33,30 @@ pub fn Wide.to_big(self) -> Integer {
 }
 
 pub inline fn Wide.to_int(self) -> Int? {
+  claim (result is not none) == (Int.min_value() <= @value() <= Int.max_value())
+  claim if result is some(n) { n == @value() }
+
   if self is :small(n) { Int.of(n) } else { none }
 }
 
 pub fn Wide.decimal(self) -> Text {
+  claim result == signed_decimal(@value())
+
   match self {
     :small(n) => n.text()
     :large(n) => n.decimal()
   }
 }
 
-pub inline fn Wide.is_zero(self) -> Bool { self is :small(0) }
+pub inline fn Wide.is_zero(self) -> Bool {
+  claim result == (@value() == 0)
+
+  self is :small(0)
+}
 
 pub inline fn Wide.is_negative(self) -> Bool {
+  claim result == (@value() < 0)
+
   match self {
     :small(n) => n < 0
     :large(n) => n.negative
@@ -47,20 +65,42 @@ pub inline fn Wide.is_negative(self) -> Bool {
 
 // How many bits its magnitude has.
 pub inline fn Wide.bit_width(self) -> Int {
+  claim has_width(max(@value(), -@value()), result)
+
   match self {
     :small(n) => {
       magnitude = if n < 0 { 0 -% n } else { n }
       top = u64.wrap(magnitude >> 64)
+      prove max(n, -n) == top * (1 << 64) + u64.wrap(magnitude)
+      prove has_width(top, top.bit_width())
+      proof if top > 0 {
+        shift_of_sum(64, top.bit_width())
+        shift_of_sum(64, top.bit_width() - 1)
+      }
+
       if top == 0 { u64.wrap(magnitude).bit_width() } else { 64 + top.bit_width() }
     }
-    :large(n) => n.magnitude.bit_length()
+    :large(n) => {
+      width = n.magnitude.bit_length()
+      proof power_is_shift(width)
+      proof if width > 0 { power_is_shift(width - 1) }
+      width
+    }
   }
 }
 
 // Whether the bit that's worth 2^index is set, in a number that isn't negative.
 pub fn Wide.has_bit(self, index: Size) -> Bool {
+  claim if @value() >= 0 { result == (@value() / (1 << index) % 2 == 1) } by {
+    power_is_shift(index)
+  }
+
   match self {
-    :small(n) => index < 127 and (n >> index) % 2 == 1
+    :small(n) => {
+      proof if index >= 127 { arithmetic.powers_grow(127, index) }
+      prove if n >= 0 and index < 127 { n >> index == n / (1 << index) }
+      index < 127 and (n >> index) % 2 == 1
+    }
     :large(n) => n.magnitude.has_bit(index)
   }
 }
@@ -90,6 +130,8 @@ pub inline fn Wide.negated(self) -> Wide {
 }
 
 pub inline fn Wide.abs(self) -> Wide {
+  claim result.value() == max(@value(), -@value())
+
   if @is_negative() { @negated() } else { self }
 }
 
@@ -111,6 +153,8 @@ pub inline fn Wide.shl(self, count: Size) -> Wide {
 
 // Divides by 2^count, rounding toward minus infinity.
 pub inline fn Wide.shr(self, count: Size) -> Wide {
+  claim is_quotient(result.value(), @value(), 1 << count) by { power_is_shift(count) }
+
   match self {
     :small(n) => :small(n >> min(count, 127))
     :large(n) => Wide.from_big(n.shr(count))
@@ -119,6 +163,8 @@ pub inline fn Wide.shr(self, count: Size) -> Wide {
 
 // Divides by a positive number, rounding toward minus infinity.
 pub inline fn Wide.floor_div(self, divisor: Wide) -> Wide {
+  claim if divisor.value() > 0 { is_quotient(result.value(), @value(), divisor.value()) }
+
   if self is :small(a) and divisor is :small(b) and b > 0 {
     return :small(if b == 1 { a } else { a.floor_div(b) })
   }
@@ -154,11 +200,4 @@ fn large_shl(n: Wide, count: Size) -> Wide {
 fn large_floor_div(n: Wide, divisor: Wide) -> Wide {
   division = n.to_big().div_rem_floor(divisor.to_big()) else panic("a divisor is never zero")
   Wide.from_big(division.quotient)
-}
-
-pub proof fn power_is_shift(n: Int) {
-  require n >= 0
-  claim big.power(2, n) == 1 << n
-
-  if n > 0 { power_is_shift(n - 1) }
 }

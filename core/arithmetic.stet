@@ -1,0 +1,32 @@
+// Words and lemmas for claims about exact division and powers of two.
+
+import big
+
+// Whether n / divisor, rounded toward minus infinity, is this quotient. The divisor is positive.
+pub spec fn is_quotient(quotient: Int, n: Int, divisor: Int) -> Bool {
+  quotient * divisor <= n < (quotient + 1) * divisor
+}
+
+// Whether n takes just this many bits.
+pub spec fn has_width(n: Int, width: Int) -> Bool {
+  if width > 0 { 1 << (width - 1) <= n < 1 << width } else { width == 0 and n == 0 }
+}
+
+pub proof fn power_is_shift(n: Int) {
+  require n >= 0
+  claim big.power(2, n) == 1 << n
+
+  if n > 0 { power_is_shift(n - 1) }
+}
+
+pub proof fn powers_grow(m: Int, n: Int) {
+  require 0 <= m <= n
+  claim 1 << m <= 1 << n
+
+  if m < n { powers_grow(m, n - 1) }
+}
+
+pub proof fn multiplying_keeps_order(a: Int, b: Int, factor: Int) {
+  require factor > 0
+  claim (a <= b) == (a * factor <= b * factor)
+}
