@@ -28,6 +28,18 @@ pub type BadNumber = ratio.BadNumber
 // It can't be copied, since the copies would go on to get different digits.
 pub unique type Sample { digits: Digits }
 
+// Whether it has the sign, the integer part and the digits of `earlier`, and then just the bits
+// that `bits` has given since it was `start`, in order.
+pub spec fn Sample.drew<S: Source + Owned>(
+  self,
+  earlier: Sample,
+  bits: Bits<S>,
+  start: Bits<S>,
+) -> Bool {
+  @digits.drew(earlier.digits, bits.tape, start.tape)
+    and identical(bits.unfinished, start.unfinished)
+}
+
 // Shows what has been drawn so far, in binary, as in "-10.011…".
 pub Sample is Shown {
   fn text(self) -> Text { @digits.binary() }
@@ -57,13 +69,29 @@ pub fn Sample.bounds(self) -> (Ratio, Ratio) { unscaled.interval(@digits).bounds
 // Draws digits until there are at least `count` after the point.
 pub fn Sample.refine<S: Source + Owned>(edit self, edit bits: Bits<S>, count: Size)
     fails S.Failure | OutOfBits {
-  bits.run((edit tape) => @digits.extend_to(edit tape, count))
+  claim @drew(old self, bits, old bits)
+  claim @digit_count()
+    == if succeeds { max(count, (old self).digit_count()) } else { (old self).digit_count() }
+
+  bits.run((edit tape) => {
+    invariant @drew(old self, bits, old bits) and @digit_count() == (old self).digit_count()
+
+    @digits.extend_to(edit tape, count)
+  })
 }
 
 // Returns a binary digit of the magnitude, which is 0 or 1. Digit 0 is the first after the point.
 pub fn Sample.digit<S: Source + Owned>(edit self, edit bits: Bits<S>, index: Size) -> Int
     fails S.Failure | OutOfBits {
-  bits.run((edit tape) => @digits.extend_to(edit tape, index + 1))
+  claim @drew(old self, bits, old bits)
+  claim if succeeds { index < @digit_count() and result == @digits.digit_at(index) }
+
+  bits.run((edit tape) => {
+    invariant @drew(old self, bits, old bits)
+
+    @digits.extend_to(edit tape, index + 1)
+  })
+
   Int(@digits.has_one_at(index))
 }
 

@@ -30,3 +30,26 @@ pub proof fn multiplying_keeps_order(a: Int, b: Int, factor: Int) {
   require factor > 0
   claim (a <= b) == (a * factor <= b * factor)
 }
+
+pub proof fn quotient_is_division(quotient: Int, n: Int, divisor: Int) {
+  require n >= 0, divisor > 0
+  claim is_quotient(quotient, n, divisor) == (quotient == n / divisor)
+}
+
+pub proof fn quotient_of_quotient(outer: Int, inner: Int, n: Int, first: Int, second: Int) {
+  require first > 0, is_quotient(inner, n, first), is_quotient(outer, inner, second)
+  claim is_quotient(outer, n, first * second)
+
+  multiplying_keeps_order(outer * second, inner, first)
+  multiplying_keeps_order(inner + 1, (outer + 1) * second, first)
+}
+
+pub proof fn dividing_twice(n: Int, first: Int, second: Int) {
+  require n >= 0, first >= 0, second >= 0
+  claim n / (1 << first) / (1 << second) == n / (1 << (first + second))
+
+  (inner, outer) = (n / (1 << first), n / (1 << first) / (1 << second))
+  shift_of_sum(first, second)
+  quotient_of_quotient(outer, inner, n, 1 << first, 1 << second)
+  quotient_is_division(outer, n, 1 << (first + second))
+}

@@ -4,8 +4,11 @@
 // the magnitude is strictly between prefix / 2^count and (prefix + 1) / 2^count, and is equally
 // likely to be anywhere there. So each further digit is just the next random bit.
 
+part proofs/digits
+
 import big { Nat }
 import ./arithmetic
+import ./binary { number_of }
 import ./tape as tapes { OutOfBits, Tape, max_width }
 import ./wide { Wide }
 
@@ -15,7 +18,7 @@ pub type Digits = packed(Packed) | long(Box<Long>)
 // From the top: 56 bits of prefix, 1 for the sign and 7 for the count.
 pub data Packed { word: u64 }
 
-pub type Long { is_negative: Bool, prefix: Wide, count: Size }
+pub type Long { is_negative: Bool, prefix: Wide, count: Size } where not prefix.is_negative()
 
 const prefix_width = 56
 const max_packed_count = 127
@@ -31,6 +34,9 @@ inline fn Packed.new(is_negative: Bool, prefix: u64, count: Size) -> Packed {
 }
 
 pub inline fn Digits.new(is_negative: Bool, take prefix: Wide, count: Size) -> Digits {
+  claim result.is_negative() == is_negative and result.count() == count
+  claim result.prefix().value() == prefix.value()
+
   if prefix.to_int() is some(n) and 0 <= n < 1 << prefix_width and count <= max_packed_count {
     return :packed(Packed(is_negative, u64(n), count))
   }
@@ -49,6 +55,8 @@ pub inline fn Digits.is_negative(self) -> Bool {
 }
 
 pub inline fn Digits.prefix(self) -> Wide {
+  claim result.value() >= 0
+
   match self {
     :packed(packed) => Wide(packed.prefix())
     :long(long) => long.prefix
@@ -63,32 +71,48 @@ pub inline fn Digits.count(self) -> Size {
 }
 
 pub inline fn Digits.integer_part(self) -> Size {
+  claim arithmetic.is_quotient(result, @prefix().value(), 1 << @count())
+
   @prefix().shr(@count()).to_int() else panic("a draw counts its integer part in an Int")
 }
 
 // Whether a digit that has been drawn is 1. Digit 0 is the first after the point.
 pub inline fn Digits.has_one_at(self, index: Size) -> Bool {
   require index < @count()
+  claim result == (@digit_at(index) == 1)
 
   later = @count() - 1 - index
+  proof if later >= prefix_width { arithmetic.powers_grow(prefix_width, later) }
   match self {
     :packed(packed) => later < prefix_width and (packed.prefix() >> later) % 2 == 1
     :long(long) => long.prefix.has_bit(later)
   }
 }
 
-// Whether it has the sign, the integer part and all the digits that `earlier` has.
-pub spec fn Digits.continues(self, earlier: Digits) -> Bool {
-  more = @count() - earlier.count()
-  start = earlier.prefix().value()
+pub spec fn Digits.digit_at(self, index: Int) -> Int {
+  require index < @count()
+
+  @prefix().value() / (1 << (@count() - 1 - index)) % 2
+}
+
+// Whether it has the sign, the integer part and the digits of `earlier`, and then just these
+// digits.
+pub spec fn Digits.extends(self, earlier: Digits, added: [u8]) -> Bool {
   @is_negative() == earlier.is_negative()
-    and more >= 0
-    and start * (1 << more) <= @prefix().value() < (start + 1) * (1 << more)
+    and @count() == earlier.count() + added.size
+    and @prefix().value() == earlier.prefix().value() * (1 << added.size) + number_of(added)
+}
+
+// Whether it extends `earlier` by just the bits that a tape has given since it was `start`.
+pub spec fn Digits.drew(self, earlier: Digits, tape: Tape, start: Tape) -> Bool {
+  opaque
+
+  tape.follows(start) and @extends(earlier, tape.taken_since(start))
 }
 
 // Draws digits until there are at least `count`. If there are too few bits, it changes nothing.
 pub inline fn Digits.extend_to(edit self, edit tape: Tape, count: Int) fails OutOfBits {
-  claim @continues(old self)
+  claim @drew(old self, tape, old tape)
   claim fails == (count - (old self).count() > (old tape).remaining())
   claim if succeeds {
     @count() == max(count, (old self).count())
@@ -106,6 +130,7 @@ pub inline fn Digits.extend_to(edit self, edit tape: Tape, count: Int) fails Out
       and packed.prefix().bit_width() + more <= prefix_width
       and count <= max_packed_count {
     prefix = (packed.prefix() << more) + tape.read(more)
+    prove tape.taken_since(old tape) == (old tape).unread()[..more]
     self = :packed(Packed(packed.is_negative(), prefix, count))
   } else {
     @extend_long(edit tape, more)
@@ -114,6 +139,8 @@ pub inline fn Digits.extend_to(edit self, edit tape: Tape, count: Int) fails Out
 
 fn Digits.extend_long(edit self, edit tape: Tape, more: Size) fails OutOfBits {
   proved require more <= tape.remaining()
+  claim succeeds and tape.position == old tape.position + more
+  claim @extends(old self, tape.taken_since(old tape))
 
   prefix = @prefix().shl(more).add(read_number(edit tape, more))
   if edit self is :long(long) {
@@ -127,27 +154,28 @@ fn Digits.extend_long(edit self, edit tape: Tape, more: Size) fails OutOfBits {
 // Reads any number of bits.
 fn read_number(edit tape: Tape, width: Size) -> Wide fails OutOfBits {
   proved require width <= tape.remaining()
-  claim succeeds and 0 <= result.value() < 1 << width
   claim tape.position == old tape.position + width
+  claim succeeds and result.value() == number_of(tape.taken_since(old tape))
 
-  if width <= max_width { return Wide(tape.read(width)) }
+  spec unread = tape.unread()
+  if width <= max_width {
+    bits = tape.read(width)
+    prove tape.taken_since(old tape) == unread[..width]
+    return Wide(bits)
+  }
 
-  first = u8(tape.read(width % 8))
-  var bytes: List<u8> = [first]
+  var bytes: List<u8> = [u8(tape.read(width % 8))]
   for done in 0..width / 8 {
-    invariant bytes.size == done + 1 and bytes[0] == first
     invariant tape.position == old tape.position + width % 8 + 8 * done
+    invariant big_endian(bytes) == number_of(unread[..width % 8 + 8 * done])
 
+    spec at = width % 8 + 8 * done
+    prove unread[..at] + tape.unread()[..8] == unread[..at + 8]
+    proof binary.number_of_joined(unread[..at], tape.unread()[..8])
     bytes.push(u8(tape.read(8)))
   }
 
-  proof big_endian_join([first], bytes[1..])
-  prove [first] + bytes[1..] == bytes
-  proof big.pow256_is_power_of_two(width / 8)
-  proof arithmetic.power_is_shift(8 * (width / 8))
-  proof shift_of_sum(width % 8, 8 * (width / 8))
-  prove big_endian(bytes) < (first + 1) * (1 << (8 * (width / 8)))
-  proof arithmetic.multiplying_keeps_order(first + 1, 1 << (width % 8), 1 << (8 * (width / 8)))
+  prove tape.taken_since(old tape) == unread[..width]
   Wide.from_big(Nat.from_bytes(bytes).to_integer())
 }
 

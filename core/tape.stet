@@ -31,6 +31,17 @@ pub spec fn Tape.taken(self) -> Int { @dropped.size + @position }
 
 pub spec fn Tape.unread(self) -> [u8] { bits_in(@bytes)[@position..] }
 
+// Whether it has come from `earlier` by adding bits at the end, and taking them in order.
+pub spec fn Tape.follows(self, earlier: Tape) -> Bool {
+  earlier.supplied().is_prefix_of(@supplied()) and earlier.taken() <= @taken()
+}
+
+pub spec fn Tape.taken_since(self, earlier: Tape) -> [u8] {
+  require @follows(earlier)
+
+  @supplied()[earlier.taken()..@taken()]
+}
+
 pub fn Tape.new(take bytes: List<u8>) -> Tape { Tape { bytes, position: 0 } }
 
 pub fn Tape.remaining(self) -> Size { 8 * @bytes.size - @position }

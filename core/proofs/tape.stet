@@ -12,3 +12,9 @@ proof fn bit_of_field(word: u64, skipped: Int, width: Int, index: Int) {
   claim ((((word <<% skipped) >> 1) >> (63 - width)) >> (width - 1 - index)) % 2
     == (byte_of(word, (skipped + index) / 8) >> (7 - (skipped + index) % 8)) % 2 by bits
 }
+
+pub proof fn takings_join(first: Tape, second: Tape, third: Tape) {
+  require second.follows(first), third.follows(second)
+  claim third.follows(first)
+  claim third.taken_since(first) == second.taken_since(first) + third.taken_since(second)
+}
