@@ -82,7 +82,33 @@ inline fn Bits.run<S: Source + Owned, R>(edit self, step: fn(edit Tape) -> R fai
   }
 }
 
+// The bits that a draw of this curve has had since the supply was `start`: those that it was
+// keeping, and then those that were taken.
+spec fn Bits.dealt_to<S: Source + Owned>(self, curve: Curve, start: Bits<S>) -> [u8] {
+  require @tape.follows(start.tape)
+
+  start.unfinished[Int(curve)].unread() + @tape.taken_since(start.tape)
+}
+
+// Whether a draw has all the bits that it was dealt, and has left the other curve's alone.
+spec fn Bits.is_keeping<S: Source + Owned>(self, curve: Curve, start: Bits<S>) -> Bool {
+  @tape.follows(start.tape)
+    and @unfinished[Int(curve)].unread() == @dealt_to(curve, start)
+    and identical(@unfinished[1 - Int(curve)], start.unfinished[1 - Int(curve)])
+}
+
+// Whether a draw made this sample from just the bits that it was dealt, and keeps none of them.
+spec fn Bits.gave<S: Source + Owned>(self, digits: Digits, curve: Curve, start: Bits<S>) -> Bool {
+  @tape.follows(start.tape)
+    and curve.gives(digits, @dealt_to(curve, start))
+    and @unfinished[Int(curve)].remaining() == 0
+    and identical(@unfinished[1 - Int(curve)], start.unfinished[1 - Int(curve)])
+}
+
 inline fn Bits.sample(edit self, curve: Curve) -> Digits {
+  claim if succeeds { @gave(result, curve, old self) }
+  claim if fails { @is_keeping(curve, old self) and @tape.remaining() == 0 }
+
   if @unfinished[Int(curve)].remaining() > 0 { return @finish_sample(curve) }
   @tape.all_or_nothing((edit tape) => curve.draw(edit tape)) catch _ { @finish_sample(curve) }
 }
@@ -92,7 +118,12 @@ inline fn Bits.sample(edit self, curve: Curve) -> Digits {
 // - Starting again on new bits would thin the tail, since large numbers take more bits.
 // - No other call can have them, since bits that are known to leave a draw unfinished aren't fair.
 fn Bits.finish_sample(edit self, curve: Curve) -> Digits {
+  claim if succeeds { @gave(result, curve, old self) }
+  claim if fails { @is_keeping(curve, old self) and @tape.remaining() == 0 }
+
   loop {
+    invariant @is_keeping(curve, old self)
+
     var joined = @unfinished[Int(curve)].followed_by(@tape)
     digits = joined.all_or_nothing((edit tape) => curve.draw(edit tape)) catch _ {
       @unfinished[Int(curve)] = joined

@@ -47,11 +47,21 @@ pub Sample is Shown {
 
 // Draws from the exponential distribution with mean 1.
 pub fn exponential<S: Source + Owned>(edit bits: Bits<S>) -> Sample fails S.Failure | OutOfBits {
+  claim if succeeds { bits.gave(result.digits, :exponential, old bits) }
+  claim if fails {
+    bits.is_keeping(:exponential, old bits) and bits.taken() == bits.supplied().size
+  }
+
   Sample { digits: bits.sample(:exponential) }
 }
 
 // Draws from the normal distribution with mean 0 and standard deviation 1.
 pub fn normal<S: Source + Owned>(edit bits: Bits<S>) -> Sample fails S.Failure | OutOfBits {
+  claim if succeeds { bits.gave(result.digits, :normal, old bits) }
+  claim if fails {
+    bits.is_keeping(:normal, old bits) and bits.taken() == bits.supplied().size
+  }
+
   Sample { digits: bits.sample(:normal) }
 }
 

@@ -16,10 +16,30 @@ const quick_fractions = List.filled_by(3, k => Shortcut((edit tape) => normal_ab
 pub type Curve = exponential | normal
 
 pub inline fn Curve.draw(self, edit tape: Tape) -> Digits fails OutOfBits {
+  claim tape.position >= old tape.position
+
   match self {
     :exponential => exponential(edit tape)
     :normal => normal(edit tape)
   }
+}
+
+// Whether a draw that's given these bits uses them all and no others, and returns these digits.
+pub spec fn Curve.gives(self, digits: Digits, bits: [u8]) -> Bool {
+  opaque
+
+  any tape: Tape {
+    @outcome(tape) is some((drawn, rest))
+      and identical(drawn, digits)
+      and tape.unread() == bits + rest.unread()
+  }
+}
+
+// Only claims use this, since they can't make a call that edits.
+pub fn Curve.outcome(self, tape: Tape) -> (Digits, Tape)? {
+  var rest = copy tape
+  digits = @draw(edit rest) catch _ { return none }
+  (digits, rest)
 }
 
 inline fn exponential(edit tape: Tape) -> Digits fails OutOfBits {
@@ -30,6 +50,8 @@ inline fn exponential(edit tape: Tape) -> Digits fails OutOfBits {
 // Von Neumann's method, in steps of one half (Karney's Algorithm E). An exponential number that has
 // passed one half starts afresh from there, so each rejected candidate adds a half to the result.
 fn exponential_by_halves(edit tape: Tape) -> Digits fails OutOfBits {
+  claim tape.position >= old tape.position
+
   var halves = 0
   loop {
     candidate = quick_below_half.run(edit tape, exponential_below_half)
@@ -41,6 +63,8 @@ fn exponential_by_halves(edit tape: Tape) -> Digits fails OutOfBits {
 // Draws an exponential number, and returns it if it's below one half. So the result is none with
 // chance e^-½.
 fn exponential_below_half(edit tape: Tape) -> Digits? fails OutOfBits {
+  claim tape.position >= old tape.position
+
   if tape.read(1) == 1 { return none }
   var x = Digits(false, Wide(0), count: 1)
   if trials.passes_exp(edit x, edit tape) { x } else { none }
@@ -49,6 +73,8 @@ fn exponential_below_half(edit tape: Tape) -> Digits? fails OutOfBits {
 // Karney's Algorithm N. With an integer part k and a fraction x, the density e^(-(k + x)²/2) is
 // e^(-k²/2) · e^(-kx) · e^(-x²/2). A candidate has to pass trials for each of those factors.
 fn normal(edit tape: Tape) -> Digits fails OutOfBits {
+  claim tape.position >= old tape.position
+
   loop {
     k = (quick_integer.run(edit tape, normal_integer) else continue).integer_part()
     candidate = if k < quick_fractions.size {
@@ -64,6 +90,8 @@ fn normal(edit tape: Tape) -> Digits fails OutOfBits {
 // Returns a number with no digits, or else none. Its integer part is k with a chance in proportion
 // to e^(-k²/2).
 fn normal_integer(edit tape: Tape) -> Digits? fails OutOfBits {
+  claim tape.position >= old tape.position
+
   var k: Size = 0
   while passes_half(edit tape) { k += 1 }
 
@@ -87,6 +115,8 @@ inline fn passes_half(edit tape: Tape) -> Bool fails OutOfBits {
 // Karney splits that into k + 1 equal factors. Splitting it this way, as Du, Fan and Wei do, needs
 // no choice among 2k + 2 cases.
 fn normal_above(edit tape: Tape, k: Size) -> Digits? fails OutOfBits {
+  claim tape.position >= old tape.position
+
   var x = Digits.above(0)
   for _ in 0..k {
     if not trials.passes_exp(edit x, edit tape) { return none }

@@ -21,6 +21,8 @@ inline fn uniform_below(edit x: Digits, edit tape: Tape) -> Digits? fails OutOfB
 // A run x > u1 > u2 > … of uniform numbers has n or more steps with chance x^n / n!. So its length
 // is even with chance 1 - x + x²/2! - …
 pub fn passes_exp(edit x: Digits, edit tape: Tape) -> Bool fails OutOfBits {
+  claim tape.position >= old tape.position
+
   var last = uniform_below(edit x, edit tape) else return true
   var is_even = false
   loop {
@@ -34,6 +36,8 @@ pub fn passes_exp(edit x: Digits, edit tape: Tape) -> Bool fails OutOfBits {
 // It's von Neumann's run, but each step also has to win a coin toss and draw another number below
 // x. So there are n or more steps with chance (x²/2)^n / n!.
 pub fn passes_exp_half_square(edit x: Digits, edit tape: Tape) -> Bool fails OutOfBits {
+  claim tape.position >= old tape.position
+
   if tape.read(1) == 0 { return true }
   var last = uniform_below(edit x, edit tape) else return true
   var is_even = true
