@@ -40,10 +40,10 @@ pub unique type Bits<S: Source + Owned> {
   claim @dropped == @tape.dropped.size
 
 // Every bit that it has ever been given, in order.
-pub spec fn Bits.supplied(self) -> [u8] { @tape.supplied() }
+spec fn Bits.supplied(self) -> [u8] { @tape.supplied() }
 
 // How many of those have gone to a call, including those that unfinished draws have.
-pub spec fn Bits.taken(self) -> Int { @tape.taken() }
+spec fn Bits.taken(self) -> Int { @tape.taken() }
 
 // Takes bits from a source, which is read a few thousand bytes ahead.
 pub fn bits_from<S: Source + Owned>(take source: S) -> Bits<S> {

@@ -14,6 +14,9 @@ import ./core/ratio
 import ./core/rounding
 import ./core/scale as scales { affine_of, unscaled }
 import ./core/tape as tapes { Tape }
+import ./core/fraction
+
+pub type Fraction = fraction.Fraction
 
 // An exact fraction of any size: `Ratio(4)`, `Ratio(1, 3)`, `Ratio.from_float(x)` or
 // `Ratio.from_big(numerator, denominator)`.
@@ -30,7 +33,7 @@ pub unique type Sample { digits: Digits }
 
 // Whether it has the sign, the integer part and the digits of `earlier`, and then just the bits
 // that `bits` has given since it was `start`, in order.
-pub spec fn Sample.drew<S: Source + Owned>(
+spec fn Sample.drew<S: Source + Owned>(
   self,
   earlier: Sample,
   bits: Bits<S>,

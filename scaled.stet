@@ -10,10 +10,16 @@ pub type Scale = scales.Scale
 // to `sample`, which can still be used by itself.
 pub unique type Scaled { pub sample: Sample, scale: Scale }
 
-pub fn Sample.scaled(take self, take scale: Scale) -> Scaled { Scaled { sample: self, scale } }
+pub fn Sample.scaled(take self, take scale: Scale) -> Scaled {
+  claim identical(result.sample, self) and identical(result.scale, scale)
+
+  Scaled { sample: self, scale }
+}
 
 // Applies another scale. For many samples, it's faster to join the two once, with `Scale.then`.
 pub fn Scaled.scaled(take self, next: Scale) -> Scaled {
+  claim identical(result.sample, @sample) and result.scale.joins(@scale, next)
+
   Scaled { sample, scale } = take self
   sample.scaled(scale.then(next))
 }

@@ -1,6 +1,7 @@
 // Exact fractions, for thresholds, scales and bounds.
 
 import big { Integer }
+import ./fraction { Fraction }
 import ./wide { Wide }
 
 pub type BadNumber = zero_denominator | not_finite | zero_factor
@@ -19,6 +20,10 @@ pub BadNumber is Shown {
 pub type Ratio { internal top: Wide, internal bottom: Wide }
   where not bottom.is_negative() and not bottom.is_zero()
 
+pub spec fn Ratio.exact(self) -> Fraction {
+  Fraction { top: @top.value(), bottom: @bottom.value() }
+}
+
 pub Ratio is Equal
 
 pub Ratio is Shown {
@@ -28,13 +33,27 @@ pub Ratio is Shown {
 }
 
 pub fn Ratio.new(numerator: Int, denominator: Int = 1) -> Ratio fails BadNumber {
+  claim fails == (denominator == 0)
+  claim if succeeds {
+    result.exact().top * denominator == numerator * result.exact().bottom
+  }
+
   if denominator == 0 { fail :zero_denominator }
-  (top, bottom) = (i128(numerator), i128(denominator))
-  common = i128(u64(top.abs()).gcd(u64(bottom.abs()))) * bottom.sign()
-  Ratio { top: Wide(top / common), bottom: Wide(bottom / common) }
+  if min(numerator, denominator) == Int.min_value() {
+    return Ratio.from_big(Integer.from_int(numerator), Integer.from_int(denominator))
+  }
+
+  common = numerator.gcd(denominator) * denominator.sign()
+  prove numerator / common * common == numerator and denominator / common * common == denominator
+  Ratio { top: Wide(numerator / common), bottom: Wide(denominator / common) }
 }
 
 pub fn Ratio.from_big(numerator: Integer, denominator: Integer) -> Ratio fails BadNumber {
+  claim fails == (denominator.value() == 0)
+  claim if succeeds {
+    result.exact().top * denominator.value() == numerator.value() * result.exact().bottom
+  }
+
   if denominator.is_zero() { fail :zero_denominator }
   top = if denominator.negative { numerator.neg() } else { numerator }
   Ratio.reduced(Wide.from_big(top), Wide.from_big(denominator.abs()))
@@ -47,11 +66,22 @@ pub fn Ratio.from_float(x: F64) -> Ratio fails BadNumber {
   Ratio.reduced(Wide(significand).shl(max(exponent - 53, 0)), Wide(1).shl(max(53 - exponent, 0)))
 }
 
-pub fn Ratio.numerator(self) -> Integer { @top.to_big() }
-pub fn Ratio.denominator(self) -> Integer { @bottom.to_big() }
+pub fn Ratio.numerator(self) -> Integer {
+  claim result.value() == @exact().top
+
+  @top.to_big()
+}
+
+pub fn Ratio.denominator(self) -> Integer {
+  claim result.value() == @exact().bottom
+
+  @bottom.to_big()
+}
 
 // `bottom` has to be positive.
 internal fn Ratio.reduced(top: Wide, bottom: Wide) -> Ratio {
+  claim result.exact().top * bottom.value() == top.value() * result.exact().bottom
+
   common = top.gcd(bottom)
-  Ratio { top: top.floor_div(common), bottom: bottom.floor_div(common) }
+  Ratio { top: top.exact_div(common), bottom: bottom.exact_div(common) }
 }

@@ -1,14 +1,29 @@
 // Exact changes of scale, and the interval that they carry an unfinished number to.
 
 import ./digits { Digits }
+import ./fraction { Fraction }
 import ./ratio { BadNumber, Ratio }
 import ./wide { Wide }
 
 // Takes x to factor · x + offset. It's one word, and copies share what it points to.
 pub type Scale { internal shared: Frozen<Affine> }
 
+pub spec fn Scale.factor(self) -> Fraction { @shared.exact_factor() }
+pub spec fn Scale.offset(self) -> Fraction { @shared.exact_offset() }
+
+// Whether it applies `first`, and then `second`.
+pub spec fn Scale.joins(self, first: Scale, second: Scale) -> Bool {
+  @factor().equals(second.factor().times(first.factor()))
+    and @offset().equals(second.factor().times(first.offset()).plus(second.offset()))
+}
+
 // The factor may be negative. Zero is refused, since the result could tie in a comparison.
 pub fn Scale.new(factor: Ratio, offset: Ratio = zero) -> Scale fails BadNumber {
+  claim fails == (factor.exact().top == 0)
+  claim if succeeds {
+    result.factor().equals(factor.exact()) and result.offset().equals(offset.exact())
+  }
+
   if factor.top.is_zero() { fail :zero_factor }
   Scale.reduced(
     factor.top.mul(offset.bottom),
@@ -24,6 +39,8 @@ pub fn Scale.from_floats(factor: F64, offset: F64 = 0.0) -> Scale fails BadNumbe
 
 // The scale that applies this one, and then `next`.
 pub fn Scale.then(self, next: Scale) -> Scale {
+  claim result.joins(self, next)
+
   (inner, outer) = (@shared, next.shared)
   Scale.reduced(
     outer.factor.mul(inner.factor),
@@ -33,13 +50,16 @@ pub fn Scale.then(self, next: Scale) -> Scale {
 }
 
 fn Scale.reduced(factor: Wide, offset: Wide, denominator: Wide) -> Scale {
+  claim result.factor().top * denominator.value() == factor.value() * result.factor().bottom
+  claim result.offset().top * denominator.value() == offset.value() * result.offset().bottom
+
   common = factor.gcd(offset).gcd(denominator)
-  lowest = denominator.floor_div(common)
+  lowest = denominator.exact_div(common)
   shift = lowest.to_big().magnitude.trailing_zeros() else panic("a denominator is never zero")
   affine = Affine {
-    factor: factor.floor_div(common),
-    offset: offset.floor_div(common),
-    divisor: lowest.shr(shift),
+    factor: factor.exact_div(common),
+    offset: offset.exact_div(common),
+    divisor: lowest.exact_div(Wide(1).shl(shift)),
     shift,
   }
 
@@ -51,6 +71,15 @@ const zero = Ratio { top: Wide(0), bottom: Wide(1) }
 // Takes x to (factor · x + offset) / (divisor · 2^shift). The powers of two are kept apart so that
 // the divisor stays small, and is 1 for a scale that's made of floats.
 pub data Affine { factor: Wide, offset: Wide, divisor: Wide, shift: Size }
+  where not factor.is_zero() and not divisor.is_negative() and not divisor.is_zero()
+
+pub spec fn Affine.exact_factor(self) -> Fraction {
+  Fraction { top: @factor.value(), bottom: @divisor.value() * (1 << @shift) }
+}
+
+pub spec fn Affine.exact_offset(self) -> Fraction {
+  Fraction { top: @offset.value(), bottom: @divisor.value() * (1 << @shift) }
+}
 
 pub const unscaled = Affine { factor: Wide(1), offset: Wide(0), divisor: Wide(1), shift: 0 }
 

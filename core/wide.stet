@@ -172,6 +172,16 @@ pub inline fn Wide.floor_div(self, divisor: Wide) -> Wide {
   large_floor_div(self, divisor)
 }
 
+// Divides by a positive factor of this number. big's gcd isn't proved, so this checks that it's
+// one.
+pub fn Wide.exact_div(self, factor: Wide) -> Wide {
+  claim result.value() * factor.value() == @value()
+
+  quotient = @floor_div(factor)
+  if quotient.mul(factor) != self { panic("a common factor divides exactly") }
+  quotient
+}
+
 // The greatest common divisor, which is never negative. Unlike the others, it always uses the heap.
 pub fn Wide.gcd(self, other: Wide) -> Wide {
   Wide.from_big(@to_big().magnitude.gcd(other.to_big().magnitude).to_integer())
