@@ -45,6 +45,8 @@ spec fn Bits.supplied(self) -> [u8] { @tape.supplied() }
 // How many of those have gone to a call, including those that unfinished draws have.
 spec fn Bits.taken(self) -> Int { @tape.taken() }
 
+spec fn Bits.is_spent(self) -> Bool { @taken() == @supplied().size }
+
 // Takes bits from a source, which is read a few thousand bytes ahead.
 pub fn bits_from<S: Source + Owned>(take source: S) -> Bits<S> {
   claim result.supplied() == [] and result.taken() == 0

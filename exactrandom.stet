@@ -9,6 +9,7 @@ import ./core/binary { bits_in }
 import ./core/compare
 import ./core/digits { Digits }
 import ./core/draw { Curve }
+import ./core/fraction
 import ./core/quick
 import ./core/ratio
 import ./core/rounding
@@ -16,14 +17,15 @@ import ./core/scale as scales { affine_of, unscaled }
 import ./core/tape as tapes { Tape }
 import ./core/fraction
 
-pub type Fraction = fraction.Fraction
-
 // An exact fraction of any size: `Ratio(4)`, `Ratio(1, 3)`, `Ratio.from_float(x)` or
 // `Ratio.from_big(numerator, denominator)`.
 pub type Ratio = ratio.Ratio
 
 // Why a Ratio or a Scale was refused: `:zero_denominator`, `:not_finite` or `:zero_factor`.
 pub type BadNumber = ratio.BadNumber
+
+// An exact number that only claims can use. `ratio.exact()` gives a Ratio's.
+pub type Fraction = fraction.Fraction
 
 // One random real number, of which the sign, the integer part and some binary digits have been
 // drawn. A call that's given `bits` draws more digits if it needs them, and the sample keeps them.
@@ -43,6 +45,9 @@ spec fn Sample.drew<S: Source + Owned>(
     and identical(bits.unfinished, start.unfinished)
 }
 
+// Whether this is a possible continuation: a number that has its sign and begins with its digits.
+spec fn Sample.may_be(self, value: Fraction) -> Bool { @digits.may_be(value) }
+
 // Shows what has been drawn so far, in binary, as in "-10.011…".
 pub Sample is Shown {
   fn text(self) -> Text { @digits.binary() }
@@ -51,9 +56,7 @@ pub Sample is Shown {
 // Draws from the exponential distribution with mean 1.
 pub fn exponential<S: Source + Owned>(edit bits: Bits<S>) -> Sample fails S.Failure | OutOfBits {
   claim if succeeds { bits.gave(result.digits, :exponential, old bits) }
-  claim if fails {
-    bits.is_keeping(:exponential, old bits) and bits.taken() == bits.supplied().size
-  }
+  claim if fails { bits.is_keeping(:exponential, old bits) and bits.is_spent() }
 
   Sample { digits: bits.sample(:exponential) }
 }
@@ -61,9 +64,7 @@ pub fn exponential<S: Source + Owned>(edit bits: Bits<S>) -> Sample fails S.Fail
 // Draws from the normal distribution with mean 0 and standard deviation 1.
 pub fn normal<S: Source + Owned>(edit bits: Bits<S>) -> Sample fails S.Failure | OutOfBits {
   claim if succeeds { bits.gave(result.digits, :normal, old bits) }
-  claim if fails {
-    bits.is_keeping(:normal, old bits) and bits.taken() == bits.supplied().size
-  }
+  claim if fails { bits.is_keeping(:normal, old bits) and bits.is_spent() }
 
   Sample { digits: bits.sample(:normal) }
 }
@@ -77,7 +78,20 @@ pub fn Sample.integer_part(self) -> Size { @digits.integer_part() }
 pub fn Sample.digit_count(self) -> Size { @digits.count() }
 
 // The two numbers that it's now known to be strictly between, the lower first.
-pub fn Sample.bounds(self) -> (Ratio, Ratio) { unscaled.interval(@digits).bounds() }
+pub fn Sample.bounds(self) -> (Ratio, Ratio) {
+  claim every value: Fraction {
+    if @may_be(value) {
+      result.0.exact().is_less(value) and value.is_less(result.1.exact())
+    }
+  } by {
+    scales.unscaled_changes_nothing(value)
+  }
+
+  claim result.0.exact().equals(unscaled.lower(@digits))
+    and result.1.exact().equals(unscaled.upper(@digits))
+
+  unscaled.bounds(@digits)
+}
 
 // Draws digits until there are at least `count` after the point.
 pub fn Sample.refine<S: Source + Owned>(edit self, edit bits: Bits<S>, count: Size)
@@ -111,7 +125,24 @@ pub fn Sample.digit<S: Source + Owned>(edit self, edit bits: Bits<S>, index: Siz
 // Whether it's above a threshold. It never equals one, so false means that it's below.
 pub fn Sample.is_above<S: Source + Owned>(edit self, edit bits: Bits<S>, threshold: Ratio) -> Bool
     fails S.Failure | OutOfBits {
-  bits.run((edit tape) => compare.is_above(edit @digits, unscaled, threshold, edit tape))
+  claim @drew(old self, bits, old bits)
+  claim if succeeds {
+    every value: Fraction {
+      if @may_be(value) {
+        if result { threshold.exact().is_less(value) } else { value.is_less(threshold.exact()) }
+      }
+    }
+  }
+
+  claim if fails {
+    bits.is_spent() and compare.straddles(@digits, unscaled, threshold.exact())
+  }
+
+  bits.run((edit tape) => {
+    invariant @drew(old self, bits, old bits)
+
+    compare.is_above(edit @digits, unscaled, threshold, edit tape)
+  })
 }
 
 // Whether it's less than another sample, which may gain digits too. Two samples are never equal.

@@ -10,6 +10,15 @@ pub type Scale = scales.Scale
 // to `sample`, which can still be used by itself.
 pub unique type Scaled { pub sample: Sample, scale: Scale }
 
+spec fn Scaled.drew<S: Source + Owned>(
+  self,
+  earlier: Scaled,
+  bits: Bits<S>,
+  start: Bits<S>,
+) -> Bool {
+  @sample.drew(earlier.sample, bits, start) and identical(@scale, earlier.scale)
+}
+
 pub fn Sample.scaled(take self, take scale: Scale) -> Scaled {
   claim identical(result.sample, self) and identical(result.scale, scale)
 
@@ -25,12 +34,39 @@ pub fn Scaled.scaled(take self, next: Scale) -> Scaled {
 }
 
 // The two numbers that it's now known to be strictly between, the lower first.
-pub fn Scaled.bounds(self) -> (Ratio, Ratio) { affine_of(@scale).interval(@sample.digits).bounds() }
+pub fn Scaled.bounds(self) -> (Ratio, Ratio) {
+  claim every value: Fraction {
+    if @sample.may_be(value) {
+      result.0.exact().is_less(@scale.at(value)) and @scale.at(value).is_less(result.1.exact())
+    }
+  }
+
+  claim result.0.exact().equals(affine_of(@scale).lower(@sample.digits))
+  claim result.1.exact().equals(affine_of(@scale).upper(@sample.digits))
+
+  affine_of(@scale).bounds(@sample.digits)
+}
 
 // Whether it's above a threshold. It never equals one, so false means that it's below.
 pub fn Scaled.is_above<S: Source + Owned>(edit self, edit bits: Bits<S>, threshold: Ratio) -> Bool
     fails S.Failure | OutOfBits {
+  claim @drew(old self, bits, old bits)
+  claim if succeeds {
+    every value: Fraction {
+      if @sample.may_be(value) {
+        scaled = @scale.at(value)
+        if result { threshold.exact().is_less(scaled) } else { scaled.is_less(threshold.exact()) }
+      }
+    }
+  }
+
+  claim if fails {
+    bits.is_spent() and compare.straddles(@sample.digits, affine_of(@scale), threshold.exact())
+  }
+
   bits.run((edit tape) => {
+    invariant @drew(old self, bits, old bits)
+
     compare.is_above(edit @sample.digits, affine_of(@scale), threshold, edit tape)
   })
 }

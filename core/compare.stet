@@ -1,29 +1,57 @@
 // Comparisons. Each draws one digit at a time, until the intervals that it compares are apart.
 
+part proofs/compare
+
 import ./digits { Digits }
+import ./fraction { Fraction }
 import ./ratio { Ratio }
 import ./scale { Affine, Interval }
 import ./tape as tapes { OutOfBits, Tape }
 
 pub inline fn is_above(edit x: Digits, affine: Affine, threshold: Ratio, edit tape: Tape) -> Bool
     fails OutOfBits {
-  // Every continuation agrees. The two sides are fractions, compared by cross-multiplying.
+  claim x.drew(old x, tape, old tape)
   claim if succeeds {
-    limit = threshold.top.value() * affine.denominator_for(x)
-    if result {
-      affine.least(x) * threshold.bottom.value() >= limit
-    } else {
-      affine.most(x) * threshold.bottom.value() <= limit
-    }
+    is_surely_beside(x, affine, threshold.exact(), is_above: result)
+  } by {
+    interval_settles_side(x, affine, threshold.exact(), result)
+  }
+
+  claim if fails {
+    tape.remaining() == 0 and straddles(x, affine, threshold.exact())
   }
 
   loop {
+    invariant x.drew(old x, tape, old tape)
+
     interval = affine.interval(x)
     limit = threshold.top.mul(interval.divisor).shl(interval.shift)
     if interval.high.mul(threshold.bottom).is_at_most(limit) { return false }
     if limit.is_at_most(interval.low.mul(threshold.bottom)) { return true }
     x.extend_to(edit tape, x.count() + 1)
   }
+}
+
+// Whether every continuation, once it's scaled, is on this side of the threshold.
+pub spec fn is_surely_beside(
+  x: Digits,
+  affine: Affine,
+  threshold: Fraction,
+  is_above: Bool,
+) -> Bool {
+  every value: Fraction {
+    if x.may_be(value) {
+      if is_above {
+        threshold.is_less(affine.at(value))
+      } else {
+        affine.at(value).is_less(threshold)
+      }
+    }
+  }
+}
+
+pub spec fn straddles(x: Digits, affine: Affine, threshold: Fraction) -> Bool {
+  affine.lower(x).is_less(threshold) and threshold.is_less(affine.upper(x))
 }
 
 pub fn is_less(
@@ -61,19 +89,4 @@ pub fn is_less(
 
 pub spec fn is_wholly_below(x: Digits, x_affine: Affine, y: Digits, y_affine: Affine) -> Bool {
   x_affine.most(x) * y_affine.denominator_for(y) <= y_affine.least(y) * x_affine.denominator_for(x)
-}
-
-// Aligning two intervals is cross-multiplying, without the power of two that both sides have.
-proof fn aligning_keeps_order(a: Interval, b: Interval) {
-  spec shift = max(a.shift, b.shift)
-  spec left = a.high.value() * (b.divisor.value() * (1 << (shift - a.shift)))
-  spec right = b.low.value() * (a.divisor.value() * (1 << (shift - b.shift)))
-  claim if left <= right {
-    a.high.value() * (b.divisor.value() * (1 << b.shift))
-      <= b.low.value() * (a.divisor.value() * (1 << a.shift))
-  }
-
-  common = min(a.shift, b.shift)
-  prove left * (1 << common) == a.high.value() * (b.divisor.value() * (1 << b.shift))
-  prove right * (1 << common) == b.low.value() * (a.divisor.value() * (1 << a.shift))
 }

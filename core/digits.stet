@@ -9,6 +9,7 @@ part proofs/digits
 import big { Nat }
 import ./arithmetic
 import ./binary { number_of }
+import ./fraction { Fraction }
 import ./tape as tapes { OutOfBits, Tape, max_width }
 import ./wide { Wide }
 
@@ -87,6 +88,13 @@ pub inline fn Digits.has_one_at(self, index: Size) -> Bool {
     :packed(packed) => later < prefix_width and (packed.prefix() >> later) % 2 == 1
     :long(long) => long.prefix.has_bit(later)
   }
+}
+
+// Whether this is a possible continuation: a number that has its sign and begins with its digits.
+pub spec fn Digits.may_be(self, value: Fraction) -> Bool {
+  magnitude = value.negated_if(@is_negative())
+  Fraction { top: @prefix().value(), bottom: 1 << @count() }.is_less(magnitude)
+    and magnitude.is_less(Fraction { top: @prefix().value() + 1, bottom: 1 << @count() })
 }
 
 pub spec fn Digits.digit_at(self, index: Int) -> Int {

@@ -1,5 +1,8 @@
 // Exact changes of scale, and the interval that they carry an unfinished number to.
 
+part proofs/scale
+
+import ./arithmetic { multiplying_keeps_order }
 import ./digits { Digits }
 import ./fraction { Fraction }
 import ./ratio { BadNumber, Ratio }
@@ -10,6 +13,8 @@ pub type Scale { internal shared: Frozen<Affine> }
 
 pub spec fn Scale.factor(self) -> Fraction { @shared.exact_factor() }
 pub spec fn Scale.offset(self) -> Fraction { @shared.exact_offset() }
+
+pub spec fn Scale.at(self, value: Fraction) -> Fraction { @shared.at(value) }
 
 // Whether it applies `first`, and then `second`.
 pub spec fn Scale.joins(self, first: Scale, second: Scale) -> Bool {
@@ -81,6 +86,10 @@ pub spec fn Affine.exact_offset(self) -> Fraction {
   Fraction { top: @offset.value(), bottom: @divisor.value() * (1 << @shift) }
 }
 
+pub spec fn Affine.at(self, value: Fraction) -> Fraction {
+  @exact_factor().times(value).plus(@exact_offset())
+}
+
 pub const unscaled = Affine { factor: Wide(1), offset: Wide(0), divisor: Wide(1), shift: 0 }
 
 pub fn affine_of(scale: Scale) -> read Affine { scale.shared.value }
@@ -115,6 +124,14 @@ pub spec fn Affine.most(self, x: Digits) -> Int {
   max(@numerator_at(x, x.prefix().value()), @numerator_at(x, x.prefix().value() + 1))
 }
 
+pub spec fn Affine.lower(self, x: Digits) -> Fraction {
+  Fraction { top: @least(x), bottom: @denominator_for(x) }
+}
+
+pub spec fn Affine.upper(self, x: Digits) -> Fraction {
+  Fraction { top: @most(x), bottom: @denominator_for(x) }
+}
+
 // Where x lies once it's scaled, whatever its other digits turn out to be.
 pub inline fn Affine.interval(self, x: Digits) -> Interval {
   claim result.low.value() == @least(x) and result.high.value() == @most(x)
@@ -142,7 +159,19 @@ pub inline fn Interval.aligned_with(self, other: Interval) -> Interval {
 // The numerator of its width.
 pub inline fn Interval.width(self) -> Wide { @high.add(@low.negated()) }
 
-pub fn Interval.bounds(self) -> (Ratio, Ratio) {
-  denominator = @divisor.shl(@shift)
-  (Ratio.reduced(@low, denominator), Ratio.reduced(@high, denominator))
+pub fn Affine.bounds(self, x: Digits) -> (Ratio, Ratio) {
+  claim result.0.exact().equals(@lower(x)) and result.1.exact().equals(@upper(x))
+  claim every value: Fraction {
+    if x.may_be(value) {
+      result.0.exact().is_less(@at(value)) and @at(value).is_less(result.1.exact())
+    }
+  } by {
+    lies_between(self, x, value)
+    fraction.order_is_transitive(result.0.exact(), @lower(x), @at(value))
+    fraction.order_is_transitive(@at(value), @upper(x), result.1.exact())
+  }
+
+  interval = @interval(x)
+  denominator = interval.divisor.shl(interval.shift)
+  (Ratio.reduced(interval.low, denominator), Ratio.reduced(interval.high, denominator))
 }

@@ -1,0 +1,25 @@
+part of scale
+
+pub proof fn unscaled_changes_nothing(value: Fraction) { claim unscaled.at(value) == value }
+
+// Once it's scaled, every continuation is strictly inside the interval that the code works with.
+pub proof fn lies_between(affine: Affine, x: Digits, value: Fraction) {
+  require x.may_be(value)
+  claim affine.lower(x).is_less(affine.at(value)) and affine.at(value).is_less(affine.upper(x))
+
+  (prefix, unit) = (x.prefix().value(), 1 << x.count())
+  denominator = affine.exact_factor().bottom
+  magnitude = value.negated_if(x.is_negative()).top
+  slope = if x.is_negative() { -affine.factor.value() } else { affine.factor.value() }
+  scaled = (slope * magnitude + affine.offset.value() * value.bottom) * unit
+  multiplying_keeps_order(magnitude * unit, prefix * value.bottom, max(slope, -slope))
+  multiplying_keeps_order((prefix + 1) * value.bottom, magnitude * unit, max(slope, -slope))
+  prove affine.least(x) * value.bottom < scaled < affine.most(x) * value.bottom
+
+  shift_of_sum(affine.shift, x.count())
+  prove affine.denominator_for(x) == denominator * unit
+  prove affine.at(value).top * affine.denominator_for(x) == scaled * (denominator * denominator)
+  prove affine.at(value).bottom == value.bottom * (denominator * denominator)
+  multiplying_keeps_order(scaled, affine.least(x) * value.bottom, denominator * denominator)
+  multiplying_keeps_order(affine.most(x) * value.bottom, scaled, denominator * denominator)
+}
