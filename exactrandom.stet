@@ -10,6 +10,7 @@ import ./core/compare
 import ./core/digits { Digits }
 import ./core/draw { Curve }
 import ./core/fraction
+import ./core/pair { Pair }
 import ./core/quick
 import ./core/ratio
 import ./core/rounding
@@ -43,6 +44,20 @@ spec fn Sample.drew<S: Source + Owned>(
 ) -> Bool {
   @digits.drew(earlier.digits, bits.tape, start.tape)
     and identical(bits.unfinished, start.unfinished)
+}
+
+// The same for two samples, each of whose new digits is the next bit that neither has had.
+spec fn both_drew<S: Source + Owned>(
+  now: (Sample, Sample),
+  earlier: (Sample, Sample),
+  bits: Bits<S>,
+  start: Bits<S>,
+) -> Bool {
+  Pair { x: now.0.digits, y: now.1.digits, tape: bits.tape }.drew(Pair {
+    x: earlier.0.digits,
+    y: earlier.1.digits,
+    tape: start.tape,
+  }) and identical(bits.unfinished, start.unfinished)
 }
 
 // Whether this is a possible continuation: a number that has its sign and begins with its digits.
@@ -151,7 +166,26 @@ pub fn Sample.is_less_than<S: Source + Owned>(
   edit bits: Bits<S>,
   edit other: Sample,
 ) -> Bool fails S.Failure | OutOfBits {
-  bits.run((edit tape) => quick.unscaled_is_less(edit @digits, edit other.digits, edit tape))
+  claim both_drew((self, other), (old self, old other), bits, old bits)
+  claim if succeeds {
+    every mine: Fraction {
+      every theirs: Fraction {
+        if @may_be(mine) and other.may_be(theirs) {
+          if result { mine.is_less(theirs) } else { theirs.is_less(mine) }
+        }
+      }
+    }
+  }
+
+  claim if fails {
+    bits.is_spent() and compare.overlap(@digits, unscaled, other.digits, unscaled)
+  }
+
+  bits.run((edit tape) => {
+    invariant both_drew((self, other), (old self, old other), bits, old bits)
+
+    quick.unscaled_is_less(edit @digits, edit other.digits, edit tape)
+  })
 }
 
 // Rounds to an integer. A sample is never halfway, so the three modes that round to nearest agree.

@@ -77,9 +77,36 @@ pub fn Scaled.is_less_than<S: Source + Owned>(
   edit bits: Bits<S>,
   edit other: Scaled,
 ) -> Bool fails S.Failure | OutOfBits {
+  spec earlier = (old @sample, old other.sample)
+
+  claim both_drew((@sample, other.sample), earlier, bits, old bits)
+  claim identical((@scale, other.scale), (old @scale, old other.scale))
+  claim if succeeds {
+    every a: Fraction {
+      every b: Fraction {
+        if @sample.may_be(a) and other.sample.may_be(b) {
+          (left, right) = (@scale.at(a), other.scale.at(b))
+          if result { left.is_less(right) } else { right.is_less(left) }
+        }
+      }
+    }
+  }
+
+  claim if fails {
+    bits.is_spent()
+      and compare.overlap(
+        @sample.digits,
+        affine_of(@scale),
+        other.sample.digits,
+        affine_of(other.scale),
+      )
+  }
+
   mine = affine_of(@scale)
   theirs = affine_of(other.scale)
   bits.run((edit tape) => {
+    invariant both_drew((@sample, other.sample), earlier, bits, old bits)
+
     compare.is_less(edit @sample.digits, mine, edit other.sample.digits, theirs, edit tape)
   })
 }

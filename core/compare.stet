@@ -2,8 +2,10 @@
 
 part proofs/compare
 
+import ./arithmetic
 import ./digits { Digits }
 import ./fraction { Fraction }
+import ./pair { Pair }
 import ./ratio { Ratio }
 import ./scale { Affine, Interval }
 import ./tape as tapes { OutOfBits, Tape }
@@ -61,22 +63,37 @@ pub fn is_less(
   y_affine: Affine,
   edit tape: Tape,
 ) -> Bool fails OutOfBits {
-  // Every continuation of each agrees.
+  spec start = Pair { x: old x, y: old y, tape: old tape }
+
+  claim Pair { x, y, tape }.drew(start)
   claim if succeeds {
     if result {
-      is_wholly_below(x, x_affine, y, y_affine)
+      is_surely_less(x, x_affine, y, y_affine)
     } else {
-      is_wholly_below(y, y_affine, x, x_affine)
+      is_surely_less(y, y_affine, x, x_affine)
+    }
+  } by {
+    if result {
+      intervals_settle_order(x, x_affine, y, y_affine)
+    } else {
+      intervals_settle_order(y, y_affine, x, x_affine)
     }
   }
 
+  claim if fails { tape.remaining() == 0 and overlap(x, x_affine, y, y_affine) }
+
   loop {
+    invariant Pair { x, y, tape }.drew(start)
+
     (a, b) = (x_affine.interval(x), y_affine.interval(y))
     (left, right) = (a.aligned_with(b), b.aligned_with(a))
     proof aligning_keeps_order(a, b)
     proof aligning_keeps_order(b, a)
     if left.high.is_at_most(right.low) { return true }
     if right.high.is_at_most(left.low) { return false }
+
+    prove y_affine.lower(y).is_less(x_affine.upper(x))
+    prove x_affine.lower(x).is_less(y_affine.upper(y))
 
     // A digit of the wider one is likelier to settle it.
     if right.width().is_at_most(left.width()) {
@@ -87,6 +104,15 @@ pub fn is_less(
   }
 }
 
-pub spec fn is_wholly_below(x: Digits, x_affine: Affine, y: Digits, y_affine: Affine) -> Bool {
-  x_affine.most(x) * y_affine.denominator_for(y) <= y_affine.least(y) * x_affine.denominator_for(x)
+// Whether every continuation of x is less than every continuation of y, once they're scaled.
+pub spec fn is_surely_less(x: Digits, x_affine: Affine, y: Digits, y_affine: Affine) -> Bool {
+  every a: Fraction {
+    every b: Fraction {
+      if x.may_be(a) and y.may_be(b) { x_affine.at(a).is_less(y_affine.at(b)) }
+    }
+  }
+}
+
+pub spec fn overlap(x: Digits, x_affine: Affine, y: Digits, y_affine: Affine) -> Bool {
+  y_affine.lower(y).is_less(x_affine.upper(x)) and x_affine.lower(x).is_less(y_affine.upper(y))
 }

@@ -1,9 +1,13 @@
 // Fast paths for numbers and scales that fit in machine words. Each gives the same answer as its
 // general version, from the same digits, and hands over to that when it meets anything unusual.
 
-import ./compare
+part proofs/quick
+
+import ./arithmetic { is_quotient, multiplying_keeps_order }
+import ./compare { is_surely_less, overlap }
 import ./digits { Digits, Packed }
 import ./floats { Format }
+import ./pair { Pair }
 import ./rounding { halves_to_add }
 import ./scale { Affine, unscaled }
 import ./tape as tapes { OutOfBits, Tape }
@@ -11,12 +15,37 @@ import ./wide { Wide }
 
 pub inline fn unscaled_is_less(edit x: Digits, edit y: Digits, edit tape: Tape) -> Bool
     fails OutOfBits {
+  spec start = Pair { x: old x, y: old y, tape: old tape }
+
+  claim Pair { x, y, tape }.drew(start)
+  claim if succeeds {
+    if result {
+      is_surely_less(x, unscaled, y, unscaled)
+    } else {
+      is_surely_less(y, unscaled, x, unscaled)
+    }
+  }
+
+  claim if fails { tape.remaining() == 0 and overlap(x, unscaled, y, unscaled) }
+
   while x is :packed(a) and y is :packed(b) and max(a.count(), b.count()) < 64 {
+    invariant Pair { x, y, tape }.drew(start)
+
+    proof signs_settle_order(x, y)
+    proof signs_settle_order(y, x)
     if a.is_negative() != b.is_negative() { return a.is_negative() }
     common = min(a.count(), b.count())
     (left, right) = (a.prefix() >> (a.count() - common), b.prefix() >> (b.count() - common))
+    proof first_digits_settle_order(x, y, left, right)
+    proof first_digits_settle_order(y, x, right, left)
     if left != right { return (left < right) != a.is_negative() }
+    spec earlier = x
     x.extend_to(edit tape, common + 1)
+    prove if y.count() == common {
+      is_quotient(left, x.prefix().value(), 1 << (x.count() - common))
+    }
+
+    proof if y.count() == common { first_digits_settle_order(x, y, left, right) }
     y.extend_to(edit tape, common + 1)
   }
 

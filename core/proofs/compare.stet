@@ -32,12 +32,28 @@ proof fn aligning_keeps_order(a: Interval, b: Interval) {
   spec shift = max(a.shift, b.shift)
   spec left = a.high.value() * (b.divisor.value() * (1 << (shift - a.shift)))
   spec right = b.low.value() * (a.divisor.value() * (1 << (shift - b.shift)))
-  claim if left <= right {
-    a.high.value() * (b.divisor.value() * (1 << b.shift))
-      <= b.low.value() * (a.divisor.value() * (1 << a.shift))
-  }
+  claim (left <= right)
+    == (a.high.value() * (b.divisor.value() * (1 << b.shift))
+      <= b.low.value() * (a.divisor.value() * (1 << a.shift)))
 
   common = min(a.shift, b.shift)
   prove left * (1 << common) == a.high.value() * (b.divisor.value() * (1 << b.shift))
   prove right * (1 << common) == b.low.value() * (a.divisor.value() * (1 << a.shift))
+  arithmetic.multiplying_keeps_order(left, right, 1 << common)
+}
+
+pub proof fn intervals_settle_order(x: Digits, x_affine: Affine, y: Digits, y_affine: Affine) {
+  require x_affine.upper(x).is_at_most(y_affine.lower(y))
+  claim is_surely_less(x, x_affine, y, y_affine)
+
+  prove every a: Fraction {
+    every b: Fraction {
+      if x.may_be(a) and y.may_be(b) { x_affine.at(a).is_less(y_affine.at(b)) }
+    }
+  } by {
+    scale.lies_between(x_affine, x, a)
+    scale.lies_between(y_affine, y, b)
+    fraction.order_is_transitive(x_affine.at(a), x_affine.upper(x), y_affine.lower(y))
+    fraction.order_is_transitive(x_affine.at(a), y_affine.lower(y), y_affine.at(b))
+  }
 }
