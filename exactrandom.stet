@@ -16,6 +16,7 @@ import ./core/ratio
 import ./core/rounding
 import ./core/scale as scales { affine_of, unscaled }
 import ./core/tape as tapes { Tape }
+import ./core/wide { Wide }
 import ./core/fraction
 
 // An exact fraction of any size: `Ratio(4)`, `Ratio(1, 3)`, `Ratio.from_float(x)` or
@@ -194,7 +195,19 @@ pub fn Sample.to_int<S: Source + Owned>(
   edit bits: Bits<S>,
   mode: Round = :half_even,
 ) -> Int fails S.Failure | OutOfBits {
-  rounded = bits.run((edit tape) => quick.to_integer(edit @digits, unscaled, mode, edit tape))
+  claim @drew(old self, bits, old bits)
+  claim if succeeds {
+    every value: Fraction {
+      if @may_be(value) { value.rounds_to(result, mode) }
+    }
+  }
+
+  rounded = bits.run((edit tape) => {
+    invariant @drew(old self, bits, old bits)
+
+    quick.to_integer(edit @digits, unscaled, mode, edit tape)
+  })
+
   rounded.to_int() else panic("a draw counts its integer part in an Int")
 }
 
@@ -205,7 +218,20 @@ pub fn Sample.to_decimal<S: Source + Owned>(
   places: Size,
   mode: Round = :half_even,
 ) -> Text fails S.Failure | OutOfBits {
-  bits.run((edit tape) => rounding.to_decimal(edit @digits, unscaled, places, mode, edit tape))
+  claim @drew(old self, bits, old bits)
+  claim if succeeds {
+    rounding.without_point(result, places) is some(units) and every value: Fraction {
+      if @may_be(value) {
+        value.times(Fraction { top: Int(10).power(places) }).rounds_to(units, mode)
+      }
+    }
+  }
+
+  bits.run((edit tape) => {
+    invariant @drew(old self, bits, old bits)
+
+    rounding.to_decimal(edit @digits, unscaled, places, mode, edit tape)
+  })
 }
 
 // Rounds to an F64. `:floor` and `:ceiling` give the two floats that it lies between.

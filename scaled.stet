@@ -124,7 +124,23 @@ pub fn Scaled.to_int<S: Source + Owned>(
   edit bits: Bits<S>,
   mode: Round = :half_even,
 ) -> Int fails S.Failure | OutOfBits | TooLarge {
+  claim @drew(old self, bits, old bits)
+  claim if succeeds {
+    every value: Fraction {
+      if @sample.may_be(value) { @scale.at(value).rounds_to(result, mode) }
+    }
+  }
+
+  claim if fails TooLarge(_) {
+    any integer: Wide {
+      not (Int.min_value() <= integer.value() <= Int.max_value())
+        and rounding.surely_rounds_to(@sample.digits, affine_of(@scale), integer.value(), mode)
+    }
+  }
+
   rounded = bits.run((edit tape) => {
+    invariant @drew(old self, bits, old bits)
+
     quick.to_integer(edit @sample.digits, affine_of(@scale), mode, edit tape)
   })
 
@@ -138,7 +154,18 @@ pub fn Scaled.to_decimal<S: Source + Owned>(
   places: Size,
   mode: Round = :half_even,
 ) -> Text fails S.Failure | OutOfBits {
+  claim @drew(old self, bits, old bits)
+  claim if succeeds {
+    rounding.without_point(result, places) is some(units) and every value: Fraction {
+      if @sample.may_be(value) {
+        @scale.at(value).times(Fraction { top: Int(10).power(places) }).rounds_to(units, mode)
+      }
+    }
+  }
+
   bits.run((edit tape) => {
+    invariant @drew(old self, bits, old bits)
+
     rounding.to_decimal(edit @sample.digits, affine_of(@scale), places, mode, edit tape)
   })
 }

@@ -53,3 +53,19 @@ pub proof fn dividing_twice(n: Int, first: Int, second: Int) {
   quotient_of_quotient(outer, inner, n, 1 << first, 1 << second)
   quotient_is_division(outer, n, 1 << (first + second))
 }
+
+// Only the difference between two shifts matters to how their results compare.
+pub proof fn shifting_keeps_order(left: Int, right: Int, a: Int, b: Int, c: Int, d: Int) {
+  require min(a, b) >= 0, min(c, d) >= 0, a - b == c - d
+  claim (left * (1 << a) <= right * (1 << b)) == (left * (1 << c) <= right * (1 << d))
+  claim (left * (1 << a) < right * (1 << b)) == (left * (1 << c) < right * (1 << d))
+
+  (low_left, low_right) = (left * (1 << min(a, c)), right * (1 << min(b, d)))
+  more = max(a - c, c - a)
+  shift_of_sum(min(a, c), more)
+  shift_of_sum(min(b, d), more)
+  prove left * (1 << max(a, c)) == low_left * (1 << more)
+  prove right * (1 << max(b, d)) == low_right * (1 << more)
+  multiplying_keeps_order(low_left, low_right, 1 << more)
+  multiplying_keeps_order(low_right, low_left, 1 << more)
+}

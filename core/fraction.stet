@@ -26,6 +26,24 @@ pub spec fn Fraction.negated_if(self, is_negative: Bool) -> Fraction {
   Fraction { top: if is_negative { -@top } else { @top }, bottom: @bottom }
 }
 
+// count · 2^exponent
+pub spec fn multiple(count: Int, exponent: Int) -> Fraction {
+  Fraction { top: count * (1 << max(exponent, 0)), bottom: 1 << max(-exponent, 0) }
+}
+
+// What each mode means, for a number that isn't halfway between two integers.
+pub spec fn Fraction.rounds_to(self, integer: Int, mode: Round) -> Bool {
+  error = integer * @bottom - @top
+  (is_floor, is_ceiling) = (-@bottom < error <= 0, 0 <= error < @bottom)
+  match mode {
+    :floor => is_floor
+    :ceiling => is_ceiling
+    :down => if @top >= 0 { is_floor } else { is_ceiling }
+    :up => if @top >= 0 { is_ceiling } else { is_floor }
+    :half_up | :half_down | :half_even => -@bottom < 2 * error < @bottom
+  }
+}
+
 pub proof fn order_is_transitive(a: Fraction, b: Fraction, c: Fraction) {
   require a.is_at_most(b), b.is_at_most(c)
   claim a.is_at_most(c)
@@ -37,4 +55,30 @@ pub proof fn order_is_transitive(a: Fraction, b: Fraction, c: Fraction) {
   multiplying_keeps_order(c.top * b.bottom, b.top * c.bottom, a.bottom)
   multiplying_keeps_order(a.top * c.bottom, c.top * a.bottom, b.bottom)
   multiplying_keeps_order(c.top * a.bottom, a.top * c.bottom, b.bottom)
+}
+
+// Compares a multiple with top / (divisor · 2^shift), in whole numbers.
+pub proof fn comparing_a_multiple(count: Int, exponent: Int, top: Int, divisor: Int, shift: Int) {
+  spec dropped = shift + exponent
+  spec left = count * (divisor * (1 << max(dropped, 0)))
+  spec right = top * (1 << max(-dropped, 0))
+
+  require divisor > 0, shift >= 0
+
+  claim multiple(count, exponent).is_less(Fraction { top, bottom: divisor * (1 << shift) })
+    == (left < right)
+  claim multiple(count, exponent).is_at_most(Fraction { top, bottom: divisor * (1 << shift) })
+    == (left <= right)
+
+  (up, down) = (max(exponent, 0), max(-exponent, 0))
+  shift_of_sum(up, shift)
+  prove count * (1 << up) * (divisor * (1 << shift)) == count * divisor * (1 << (up + shift))
+  arithmetic.shifting_keeps_order(
+    count * divisor,
+    top,
+    up + shift,
+    down,
+    max(dropped, 0),
+    max(-dropped, 0),
+  )
 }

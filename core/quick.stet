@@ -7,6 +7,7 @@ import ./arithmetic { is_quotient, multiplying_keeps_order }
 import ./compare { is_surely_less, overlap }
 import ./digits { Digits, Packed }
 import ./floats { Format }
+import ./fraction { Fraction, multiple }
 import ./pair { Pair }
 import ./rounding { halves_to_add }
 import ./scale { Affine, unscaled }
@@ -101,12 +102,18 @@ pub inline fn to_float(
 
 pub inline fn to_integer(edit x: Digits, affine: Affine, mode: Round, edit tape: Tape) -> Wide
     fails OutOfBits {
+  claim x.drew(old x, tape, old tape)
+  claim if succeeds { rounding.surely_rounds_to(x, affine, result.value(), mode) }
+
   x.extend_to(edit tape, affine.width_exponent() - 1)
   while span_of(x, affine) is some(span) {
+    invariant x.drew(old x, tape, old tape)
+
     (least, most) = span.units(-1)
     added = halves_to_add(mode, span.is_negative)
     rounded = (least + added) >> 1
     if rounded == (most + added) >> 1 {
+      proof span_settles_integer(x, affine, span, least, most, mode)
       return Wide(if span.is_negative { -rounded } else { rounded })
     }
 
@@ -120,13 +127,30 @@ pub inline fn to_integer(edit x: Digits, affine: Affine, mode: Round, edit tape:
 // divided by divisor · 2^shift.
 data Span { is_negative: Bool, low: i128, high: i128, divisor: u64, shift: Size }
 
+spec fn Span.is_valid(self) -> Bool { 0 <= @low < @high and @divisor > 0 }
+
+spec fn Span.edge(self, top: Int) -> Fraction {
+  require @is_valid()
+
+  Fraction { top, bottom: @divisor * (1 << @shift) }
+}
+
+spec fn Span.is_of(self, x: Digits, affine: Affine) -> Bool {
+  @is_valid()
+    and @edge(@low) == affine.near(x, @is_negative)
+    and @edge(@high) == affine.far(x, @is_negative)
+}
+
 // Returns none if the interval has numbers of both signs, or its ends might not fit in 126 bits.
 inline fn span_of(x: Digits, affine: Affine) -> Span? {
+  claim if result is some(span) { span.is_of(x, affine) }
+
   (prefix, count) = (try x.prefix().to_int(), x.count())
   (factor, divisor) = (try affine.factor.to_int(), try affine.divisor.to_int())
   :small(offset) = affine.offset else return none
   if not (-(1 << 61) < factor < 1 << 61) or Wide(offset).bit_width() + count > 124 { return none }
 
+  proof shift_fits(offset, Wide(offset).bit_width(), count)
   slope = factor * (1 - 2 * Int(x.is_negative()))
   low = i128(slope) * prefix + (offset <<% count) + min(slope, 0)
   high = low + slope.abs()
@@ -137,6 +161,11 @@ inline fn span_of(x: Digits, affine: Affine) -> Span? {
 
 // The fewest and the most whole units of 2^exponent that its magnitudes have.
 inline fn Span.units(self, exponent: Int) -> (i128, i128) {
+  proved require @is_valid()
+  claim 0 <= result.0 <= result.1
+  claim multiple(result.0, exponent).is_at_most(@edge(@low))
+  claim @edge(@high).is_at_most(multiple(result.1 + 1, exponent))
+
   dropped = @shift + exponent
   (low, high) = if dropped >= 0 {
     (@low >> min(dropped, 127), (@high - 1) >> min(dropped, 127))
@@ -144,5 +173,11 @@ inline fn Span.units(self, exponent: Int) -> (i128, i128) {
     (@low << -dropped, (@high << -dropped) - 1)
   }
 
+  proof if dropped >= 0 {
+    shift_is_quotient(@low, dropped)
+    shift_is_quotient(@high - 1, dropped)
+  }
+
+  proof quotients_bound_span(self, exponent, low, high)
   if @divisor == 1 { (low, high) } else { (low / @divisor, high / @divisor) }
 }

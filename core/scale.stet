@@ -132,6 +132,15 @@ pub spec fn Affine.upper(self, x: Digits) -> Fraction {
   Fraction { top: @most(x), bottom: @denominator_for(x) }
 }
 
+// The least and the greatest magnitude, for an interval whose numbers all have this sign.
+pub spec fn Affine.near(self, x: Digits, is_negative: Bool) -> Fraction {
+  (if is_negative { @upper(x) } else { @lower(x) }).negated_if(is_negative)
+}
+
+pub spec fn Affine.far(self, x: Digits, is_negative: Bool) -> Fraction {
+  (if is_negative { @lower(x) } else { @upper(x) }).negated_if(is_negative)
+}
+
 // Where x lies once it's scaled, whatever its other digits turn out to be.
 pub inline fn Affine.interval(self, x: Digits) -> Interval {
   claim result.low.value() == @least(x) and result.high.value() == @most(x)
