@@ -44,12 +44,17 @@ pub spec fn without_point(text: [u8], places: Int) -> Int? {
 // top / (divisor · 2^shift), on one side or the other.
 pub data End { is_negative: Bool, is_just_under: Bool, top: Wide, divisor: Wide, shift: Size }
 
-// Whether a positive number is below its magnitude.
+pub spec fn End.edge(self) -> Fraction {
+  require @is_valid()
+
+  Fraction { top: @top.value(), bottom: @divisor.value() * (1 << @shift) }
+}
+
+// Whether its magnitude is above this size.
 pub spec fn End.exceeds(self, size: Fraction) -> Bool {
   require @is_valid()
 
-  edge = Fraction { top: @top.value(), bottom: @divisor.value() * (1 << @shift) }
-  if @is_just_under { size.is_less(edge) } else { size.is_at_most(edge) }
+  if @is_just_under { size.is_less(@edge()) } else { size.is_at_most(@edge()) }
 }
 
 pub spec fn End.is_valid(self) -> Bool {
