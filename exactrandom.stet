@@ -9,6 +9,7 @@ import ./core/binary { bits_in }
 import ./core/compare
 import ./core/digits { Digits }
 import ./core/draw { Curve }
+import ./core/floats { Format }
 import ./core/fraction
 import ./core/pair { Pair }
 import ./core/quick
@@ -17,7 +18,6 @@ import ./core/rounding
 import ./core/scale as scales { affine_of, unscaled }
 import ./core/tape as tapes { Tape }
 import ./core/wide { Wide }
-import ./core/fraction
 
 // An exact fraction of any size: `Ratio(4)`, `Ratio(1, 3)`, `Ratio.from_float(x)` or
 // `Ratio.from_big(numerator, denominator)`.
@@ -240,7 +240,19 @@ pub fn Sample.to_float<S: Source + Owned>(
   edit bits: Bits<S>,
   mode: Round = :half_even,
 ) -> F64 fails S.Failure | OutOfBits {
-  encoded = bits.run((edit tape) => quick.unscaled_to_float(edit @digits, :f64, mode, edit tape))
+  claim @drew(old self, bits, old bits)
+  claim if succeeds {
+    every value: Fraction {
+      if @may_be(value) { Format.f64.rounds(value, result.bits(), mode) }
+    }
+  }
+
+  encoded = bits.run((edit tape) => {
+    invariant @drew(old self, bits, old bits)
+
+    quick.unscaled_to_float(edit @digits, :f64, mode, edit tape)
+  })
+
   F64.from_bits(encoded)
 }
 
@@ -250,6 +262,18 @@ pub fn Sample.to_f32<S: Source + Owned>(
   edit bits: Bits<S>,
   mode: Round = :half_even,
 ) -> F32 fails S.Failure | OutOfBits {
-  encoded = bits.run((edit tape) => quick.unscaled_to_float(edit @digits, :f32, mode, edit tape))
+  claim @drew(old self, bits, old bits)
+  claim if succeeds {
+    every value: Fraction {
+      if @may_be(value) { Format.f32.rounds(value, result.bits(), mode) }
+    }
+  }
+
+  encoded = bits.run((edit tape) => {
+    invariant @drew(old self, bits, old bits)
+
+    quick.unscaled_to_float(edit @digits, :f32, mode, edit tape)
+  })
+
   F32.from_bits(u32(encoded))
 }

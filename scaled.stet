@@ -177,7 +177,16 @@ pub fn Scaled.to_float<S: Source + Owned>(
   edit bits: Bits<S>,
   mode: Round = :half_even,
 ) -> F64 fails S.Failure | OutOfBits {
+  claim @drew(old self, bits, old bits)
+  claim if succeeds {
+    every value: Fraction {
+      if @sample.may_be(value) { Format.f64.rounds(@scale.at(value), result.bits(), mode) }
+    }
+  }
+
   encoded = bits.run((edit tape) => {
+    invariant @drew(old self, bits, old bits)
+
     quick.to_float(edit @sample.digits, affine_of(@scale), :f64, mode, edit tape)
   })
 
@@ -190,7 +199,16 @@ pub fn Scaled.to_f32<S: Source + Owned>(
   edit bits: Bits<S>,
   mode: Round = :half_even,
 ) -> F32 fails S.Failure | OutOfBits {
+  claim @drew(old self, bits, old bits)
+  claim if succeeds {
+    every value: Fraction {
+      if @sample.may_be(value) { Format.f32.rounds(@scale.at(value), result.bits(), mode) }
+    }
+  }
+
   encoded = bits.run((edit tape) => {
+    invariant @drew(old self, bits, old bits)
+
     quick.to_float(edit @sample.digits, affine_of(@scale), :f32, mode, edit tape)
   })
 

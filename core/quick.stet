@@ -6,7 +6,7 @@ part proofs/quick
 import ./arithmetic { is_quotient, multiplying_keeps_order }
 import ./compare { is_surely_less, overlap }
 import ./digits { Digits, Packed }
-import ./floats { Format }
+import ./floats { Format, Halves }
 import ./fraction { Fraction, multiple }
 import ./pair { Pair }
 import ./rounding { halves_to_add }
@@ -56,13 +56,19 @@ pub inline fn unscaled_is_less(edit x: Digits, edit y: Digits, edit tape: Tape) 
 // With no scale, a float's digits are the number's own. Rounding to nearest needs one more.
 pub inline fn unscaled_to_float(edit x: Digits, format: Format, mode: Round, edit tape: Tape) -> u64
     fails OutOfBits {
+  claim x.drew(old x, tape, old tape)
+  claim if succeeds { floats.surely_rounds_to(x, unscaled, format, result, mode) }
+
   wanted = format.precision + Int(halves_to_add(mode, false) == 1)
   while x is :packed(packed) {
+    invariant x.drew(old x, tape, old tape)
+
     width = packed.prefix().bit_width()
     exponent = width - packed.count() - format.precision
     if exponent < format.min_exponent { break }
     if width >= wanted {
       halves = (2 * packed.prefix()) >> (width - format.precision)
+      proof own_digits_settle_float(x, packed.prefix(), format, halves, exponent, mode)
       return format.round(packed.is_negative(), halves, exponent, mode).bits(format)
     }
 
@@ -79,8 +85,13 @@ pub inline fn to_float(
   mode: Round,
   edit tape: Tape,
 ) -> u64 fails OutOfBits {
+  claim x.drew(old x, tape, old tape)
+  claim if succeeds { floats.surely_rounds_to(x, affine, format, result, mode) }
+
   width_exponent = affine.width_exponent()
   while span_of(x, affine) is some(span) {
+    invariant x.drew(old x, tape, old tape)
+
     guess = Wide(span.high).bit_width() - span.divisor.bit_width() - span.shift - format.precision
     if not (format.min_exponent <= guess < format.max_exponent - 1) { break }
     (low, high) = span.units(guess - 1)
@@ -91,6 +102,7 @@ pub inline fn to_float(
     if least == (1 << format.precision) - 1 { break }
     added = halves_to_add(mode, span.is_negative)
     if (least + added) / 2 == (most + added) / 2 and least >= 1 << format.precision {
+      proof span_settles_float(x, affine, span, format, u64(low), u64(high), guess, excess, mode)
       return format.round(span.is_negative, most, exponent, mode).bits(format)
     }
 

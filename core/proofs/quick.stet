@@ -102,3 +102,114 @@ proof fn span_settles_integer(
     rounding.halves_settle_integer(x, affine, least, most, integer, mode)
   }
 }
+
+proof fn own_digits_settle_float(
+  x: Digits,
+  prefix: u64,
+  format: Format,
+  halves: u64,
+  exponent: Int,
+  mode: Round,
+) {
+  spec width = prefix.bit_width()
+  spec added = halves_to_add(mode, x.is_negative())
+  spec own = format.rounded(halves, exponent, added)
+
+  require x.prefix().value() == prefix < 1 << 56, width >= format.precision + Int(added == 1)
+  require exponent == width - x.count() - format.precision, exponent >= format.min_exponent
+  require halves == (2 * prefix) >> (width - format.precision)
+
+  claim format.is_normalized(halves, exponent) and 0 <= own <= format.infinity_bits()
+  claim floats.surely_rounds_to(
+    x,
+    unscaled,
+    format,
+    u64(own + format.sign_bit * Int(x.is_negative())),
+    mode,
+  )
+
+  // The interval is two of these wide. A mode that isn't to nearest can span two halves.
+  fine = -x.count() - 1
+  excess = width - format.precision
+  last = halves + Int(excess == 0)
+  prove 1 << format.precision <= halves <= last < 2 << format.precision by { cases format }
+  prove is_quotient(halves, 2 * prefix, 1 << excess)
+  prove is_quotient(last, 2 * prefix + 1, 1 << excess)
+  floats.coarser_multiples(2 * prefix, fine, halves, excess)
+  floats.coarser_multiples(2 * prefix + 1, fine, last, excess)
+  (near, far) = (unscaled.near(x, x.is_negative()), unscaled.far(x, x.is_negative()))
+  prove multiple(2 * prefix, fine).is_at_most(near)
+  prove far.is_at_most(multiple(2 * prefix + 2, fine))
+  fraction.order_is_transitive(multiple(halves, exponent - 1), multiple(2 * prefix, fine), near)
+  fraction.order_is_transitive(
+    far,
+    multiple(2 * prefix + 2, fine),
+    multiple(last + 1, exponent - 1),
+  )
+  floats.halves_settle_float(
+    x,
+    unscaled,
+    format,
+    x.is_negative(),
+    Halves { count: halves, exponent },
+    Halves { count: last, exponent },
+    mode,
+  )
+}
+
+proof fn span_settles_float(
+  x: Digits,
+  affine: Affine,
+  span: Span,
+  format: Format,
+  low: u64,
+  high: u64,
+  guess: Int,
+  excess: Int,
+  mode: Round,
+) {
+  spec exponent = guess + excess
+  spec added = halves_to_add(mode, span.is_negative)
+
+  require span.is_of(x, affine), low <= high, guess >= format.min_exponent
+  require multiple(low, guess - 1).is_at_most(span.edge(span.low))
+  require span.edge(span.high).is_at_most(multiple(high + 1, guess - 1))
+  require 0 <= excess == high.bit_width() - format.precision - 1
+  require low >> excess >= 1 << format.precision
+  require ((low >> excess) + added) / 2 == ((high >> excess) + added) / 2
+
+  claim format.is_normalized(high >> excess, exponent)
+  claim 0 <= format.rounded(high >> excess, exponent, added) <= format.infinity_bits()
+  claim floats.surely_rounds_to(
+    x,
+    affine,
+    format,
+    u64(format.rounded(high >> excess, exponent, added) + format.sign_bit * Int(span.is_negative)),
+    mode,
+  )
+
+  (least, most) = (low >> excess, high >> excess)
+  floats.dropping_excess(high, format.precision, excess)
+  prove least <= most
+  floats.coarser_multiples(low, guess - 1, least, excess)
+  floats.coarser_multiples(high, guess - 1, most, excess)
+  fraction.order_is_transitive(
+    multiple(least, exponent - 1),
+    multiple(low, guess - 1),
+    span.edge(span.low),
+  )
+  fraction.order_is_transitive(
+    span.edge(span.high),
+    multiple(high + 1, guess - 1),
+    multiple(most + 1, exponent - 1),
+  )
+  floats.halves_settle_float(
+    x,
+    affine,
+    format,
+    span.is_negative,
+    Halves { count: least, exponent },
+    Halves { count: most, exponent },
+    mode,
+  )
+}
