@@ -28,6 +28,11 @@ pub spec fn Format.size_of(self, bits: Int) -> Int {
   if field <= 0 { fraction } else { (hidden_bit + fraction) * (1 << (field - 1)) }
 }
 
+// The number that a finite float's bits stand for.
+pub spec fn Format.value_of(self, bits: u64) -> Fraction {
+  multiple(@size_of(bits % @sign_bit), @min_exponent).negated_if(bits >= @sign_bit)
+}
+
 // The number that's halfway between two positive floats, which may be the same one.
 pub spec fn Format.midpoint(self, first: Int, second: Int) -> Fraction {
   multiple(@size_of(first) + @size_of(second), @min_exponent - 1)
@@ -75,6 +80,18 @@ pub spec fn surely_rounds_to(
 // adds 1 to the exponent's field, so subnormals and carries need no cases of their own.
 inline fn Format.encode(self, units: u64, exponent: Int) -> u64 {
   (u64(exponent - @min_exponent) << (@precision - 1)) + units
+}
+
+// Returns a finite float as a signed count of units, and the exponent of a unit.
+pub fn Format.decode(self, bits: u64) -> (Int, Int) {
+  claim multiple(result.0, result.1).equals(@value_of(bits))
+
+  magnitude = Int(bits % @sign_bit)
+  steps = max((magnitude >> (@precision - 1)) - 1, 0)
+  units = magnitude - (steps << (@precision - 1))
+  proof size_of_encoding(self, units, steps)
+  proof comparing_multiples(units * (1 << steps), @min_exponent, units, @min_exponent + steps)
+  (if bits >= @sign_bit { -units } else { units }, @min_exponent + steps)
 }
 
 inline fn Format.infinity(self) -> u64 { @encode(1 << @precision, @max_exponent) }

@@ -57,6 +57,14 @@ pub proof fn order_is_transitive(a: Fraction, b: Fraction, c: Fraction) {
   multiplying_keeps_order(c.top * a.bottom, a.top * c.bottom, b.bottom)
 }
 
+pub proof fn equality_is_transitive(a: Fraction, b: Fraction, c: Fraction) {
+  require a.equals(b), b.equals(c)
+  claim a.equals(c)
+
+  order_is_transitive(a, b, c)
+  order_is_transitive(c, b, a)
+}
+
 // Compares a multiple with top / (divisor · 2^shift), in whole numbers.
 pub proof fn comparing_a_multiple(count: Int, exponent: Int, top: Int, divisor: Int, shift: Int) {
   spec dropped = shift + exponent

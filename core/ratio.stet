@@ -1,6 +1,7 @@
 // Exact fractions, for thresholds, scales and bounds.
 
 import big { Integer }
+import ./floats { Format }
 import ./fraction { Fraction }
 import ./wide { Wide }
 
@@ -61,9 +62,18 @@ pub fn Ratio.from_big(numerator: Integer, denominator: Integer) -> Ratio fails B
 
 // The float's exact value. So 0.1 gives a little more than `Ratio(1, 10)`.
 pub fn Ratio.from_float(x: F64) -> Ratio fails BadNumber {
-  (fraction, exponent) = x.frexp()
-  significand = fraction.ldexp(53).to_int() else fail :not_finite
-  Ratio.reduced(Wide(significand).shl(max(exponent - 53, 0)), Wide(1).shl(max(53 - exponent, 0)))
+  claim fails == not x.is_finite()
+  claim if succeeds { result.exact().equals(Format.f64.value_of(x.bits())) }
+
+  if not x.is_finite() { fail :not_finite }
+  (significand, exponent) = Format.f64.decode(x.bits())
+  ratio = Ratio.reduced(Wide(significand).shl(max(exponent, 0)), Wide(1).shl(max(-exponent, 0)))
+  proof fraction.equality_is_transitive(
+    ratio.exact(),
+    fraction.multiple(significand, exponent),
+    Format.f64.value_of(x.bits()),
+  )
+  ratio
 }
 
 pub fn Ratio.numerator(self) -> Integer {

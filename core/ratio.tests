@@ -23,3 +23,11 @@ test "a float becomes its exact value" {
   expect Ratio.from_float(F64.max_value()).numerator() == Integer.from_float(F64.max_value())
   expect Ratio.from_float(each(F64.nan(), F64.infinity(), -F64.infinity())) fails :not_finite
 }
+
+test "any finite float becomes a ratio that divides back to it" (bits: u64, x: F64) {
+  for float in [F64.from_bits(bits), x] {
+    if not float.is_finite() { continue }
+    ratio = Ratio.from_float(float)
+    expect ratio.numerator().divide_to_float(ratio.denominator()) == float
+  }
+}

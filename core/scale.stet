@@ -4,6 +4,7 @@ part proofs/scale
 
 import ./arithmetic { multiplying_keeps_order }
 import ./digits { Digits }
+import ./floats { Format }
 import ./fraction { Fraction }
 import ./ratio { BadNumber, Ratio }
 import ./wide { Wide }
@@ -39,7 +40,19 @@ pub fn Scale.new(factor: Ratio, offset: Ratio = zero) -> Scale fails BadNumber {
 
 // Takes each float at its exact value.
 pub fn Scale.from_floats(factor: F64, offset: F64 = 0.0) -> Scale fails BadNumber {
-  Scale(Ratio.from_float(factor), Ratio.from_float(offset))
+  spec given_factor = Format.f64.value_of(factor.bits())
+  spec given_offset = Format.f64.value_of(offset.bits())
+
+  claim fails == (not factor.is_finite() or not offset.is_finite() or given_factor.top == 0)
+  claim if succeeds {
+    result.factor().equals(given_factor) and result.offset().equals(given_offset)
+  }
+
+  (exact_factor, exact_offset) = (Ratio.from_float(factor), Ratio.from_float(offset))
+  scale = Scale(exact_factor, exact_offset)
+  proof fraction.equality_is_transitive(scale.factor(), exact_factor.exact(), given_factor)
+  proof fraction.equality_is_transitive(scale.offset(), exact_offset.exact(), given_offset)
+  scale
 }
 
 // The scale that applies this one, and then `next`.
