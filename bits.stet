@@ -76,6 +76,9 @@ pub fn Bits.used(self) -> Int {
 
 // Runs a step, and repeats it with more bits each time that it runs out, while the source has any.
 inline fn Bits.run<S: Source + Owned, R>(edit self, step: fn(edit Tape) -> R fails OutOfBits) -> R {
+  // No bit is made up.
+  claim never uses Tape.append except [Bits.refill]
+
   loop {
     return step(edit @tape) catch _ {
       @refill(held: @tape.remaining())
@@ -108,6 +111,7 @@ spec fn Bits.gave<S: Source + Owned>(self, digits: Digits, curve: Curve, start: 
 }
 
 inline fn Bits.sample(edit self, curve: Curve) -> Digits {
+  claim never uses Tape.append except [Bits.refill]
   claim if succeeds { @gave(result, curve, old self) }
   claim if fails { @is_keeping(curve, old self) and @tape.remaining() == 0 }
 

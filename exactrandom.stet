@@ -85,10 +85,24 @@ pub fn normal<S: Source + Owned>(edit bits: Bits<S>) -> Sample fails S.Failure |
   Sample { digits: bits.sample(:normal) }
 }
 
-pub fn Sample.is_negative(self) -> Bool { @digits.is_negative() }
+pub fn Sample.is_negative(self) -> Bool {
+  claim every value: Fraction {
+    if @may_be(value) { result == (value.top < 0) }
+  }
+
+  @digits.is_negative()
+}
 
 // The integer part of the magnitude, which is 2 for -2.7.
-pub fn Sample.integer_part(self) -> Size { @digits.integer_part() }
+pub fn Sample.integer_part(self) -> Size {
+  claim every value: Fraction {
+    if @may_be(value) { value.negated_if(@is_negative()).rounds_to(result, :floor) }
+  } by {
+    digits.integer_part_is_floor(@digits, value, result)
+  }
+
+  @digits.integer_part()
+}
 
 // How many binary digits have been drawn after the point.
 pub fn Sample.digit_count(self) -> Size { @digits.count() }

@@ -1,8 +1,11 @@
-// What the words in the package's claims mean for a caller.
+// What the words in the package's claims mean for a caller, and that they aren't empty or loose.
 
 import ./core/arithmetic
 import ./core/binary
 import ./core/digits { Digits }
+import ./core/floats { Format }
+import ./core/fraction { Fraction }
+import ./core/scale { Scale }
 
 // Each call on a sample claims that it `drew`, which is to extend the sample by the caller's next
 // bits. That keeps what had been drawn, and each new digit is one of those bits, in order.
@@ -48,4 +51,56 @@ pub proof fn extending_keeps_the_integer_part(earlier: Digits, later: Digits, ad
     earlier.prefix().value(),
     1 << earlier.count(),
   )
+}
+
+// An answer can't be contradicted later: more digits only ever rule continuations out.
+pub proof fn extending_narrows(earlier: Digits, later: Digits, added: [u8], value: Fraction) {
+  require later.extends(earlier, added), later.may_be(value)
+  claim earlier.may_be(value)
+
+  (prefix, unit) = (earlier.prefix().value(), 1 << added.size)
+  scaled = value.negated_if(earlier.is_negative()).top * (1 << earlier.count())
+  shift_of_sum(earlier.count(), added.size)
+  arithmetic.multiplying_keeps_order(prefix * unit, later.prefix().value(), value.bottom)
+  arithmetic.multiplying_keeps_order(later.prefix().value() + 1, (prefix + 1) * unit, value.bottom)
+  prove prefix * value.bottom * unit < scaled * unit < (prefix + 1) * value.bottom * unit
+  arithmetic.multiplying_keeps_order(scaled, prefix * value.bottom, unit)
+  arithmetic.multiplying_keeps_order((prefix + 1) * value.bottom, scaled, unit)
+}
+
+// A claim about every continuation is always about something.
+pub proof fn the_middle_is_a_continuation(x: Digits) {
+  spec middle = Fraction { top: 2 * x.prefix().value() + 1, bottom: 2 * (1 << x.count()) }
+
+  claim x.may_be(middle.negated_if(x.is_negative()))
+}
+
+// No wrong integer can meet a rounding's claim.
+pub proof fn one_integer_is_right(value: Fraction, a: Int, b: Int, mode: Round) {
+  require value.rounds_to(a, mode), value.rounds_to(b, mode)
+  claim a == b
+
+  arithmetic.multiplying_keeps_order(a + 1, b, value.bottom)
+  arithmetic.multiplying_keeps_order(b + 1, a, value.bottom)
+}
+
+// Nor can a wrong float.
+pub proof fn one_float_is_right(format: Format, value: Fraction, a: u64, b: u64, mode: Round) {
+  require format.rounds(value, a, mode), format.rounds(value, b, mode)
+  claim a == b
+
+  if a < b { floats.later_float_is_wrong(format, value, a, b, mode) }
+  if b < a { floats.later_float_is_wrong(format, value, b, a, mode) }
+}
+
+// A scale takes x to factor · x + offset, however the two fractions are written.
+pub proof fn scaling_is_exact(given: Scale, factor: Fraction, offset: Fraction, x: Fraction) {
+  require given.factor().equals(factor), given.offset().equals(offset)
+  claim given.at(x).equals(factor.times(x).plus(offset))
+
+  (f, o) = (given.factor(), given.offset())
+  prove f.top * factor.bottom * (x.top * o.bottom * x.bottom * offset.bottom)
+    == factor.top * f.bottom * (x.top * o.bottom * x.bottom * offset.bottom)
+  prove o.top * offset.bottom * (f.bottom * x.bottom * factor.bottom * x.bottom)
+    == offset.top * o.bottom * (f.bottom * x.bottom * factor.bottom * x.bottom)
 }

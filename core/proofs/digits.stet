@@ -22,3 +22,21 @@ pub proof fn drawing_twice(x: Digits, y: Digits, z: Digits, start: Tape, middle:
   tapes.takings_join(start, middle, end)
   extending_twice(x, y, z, middle.taken_since(start), end.taken_since(middle))
 }
+
+pub proof fn integer_part_is_floor(x: Digits, value: Fraction, whole: Int) {
+  require x.may_be(value), arithmetic.is_quotient(whole, x.prefix().value(), 1 << x.count())
+  claim value.negated_if(x.is_negative()).rounds_to(whole, :floor)
+
+  unit = 1 << x.count()
+  magnitude = value.negated_if(x.is_negative())
+  fraction.order_is_transitive(
+    Fraction { top: whole },
+    Fraction { top: x.prefix().value(), bottom: unit },
+    magnitude,
+  )
+  fraction.order_is_transitive(
+    magnitude,
+    Fraction { top: x.prefix().value() + 1, bottom: unit },
+    Fraction { top: whole + 1 },
+  )
+}

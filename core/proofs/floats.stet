@@ -295,3 +295,33 @@ proof fn widths_give_units(
   multiplying_keeps_order(count + 1, 1 << precision, divisor)
   multiplying_keeps_order(1 << divisor_width, divisor, 1 << precision)
 }
+
+proof fn sizes_keep_order(format: Format, first: Int, second: Int) {
+  require 0 <= first <= second
+  claim format.size_of(first) <= format.size_of(second)
+
+  if first < second {
+    sizes_keep_order(format, first, second - 1)
+    sizes_grow(format, second - 1)
+  }
+}
+
+pub proof fn later_float_is_wrong(format: Format, value: Fraction, a: u64, b: u64, mode: Round) {
+  require a < b, format.rounds(value, a, mode)
+  claim not format.rounds(value, b, mode)
+
+  unfold format.rounds(value, a, mode)
+  unfold format.rounds(value, b, mode)
+  is_negative = a >= format.sign_bit
+  if (b >= format.sign_bit) == is_negative {
+    sign = if is_negative { format.sign_bit } else { 0 }
+    (first, second, added) = (a - sign, b - sign, halves_to_add(mode, is_negative))
+    sizes_keep_order(format, first, second - 1)
+    sizes_keep_order(format, first + 1, second)
+    (end, start) = (format.start_of(first + 1, added), format.start_of(second, added))
+    prove end <= start
+    size = value.negated_if(is_negative)
+    multiplying_keeps_order(end, start, size.bottom)
+    cases format, added
+  }
+}
