@@ -42,3 +42,19 @@ test "a draw that a source's failure stops keeps its bits from other calls, and 
   expect "{exponential(edit bits)}" == "{exponential(edit whole)}"
   expect bits.used() == whole.used() + 8
 }
+
+test "a long draw that a source has to refill for keeps nothing once it's finished" {
+  var bits = bits_from(random.new(1))
+  bits.feed(List.filled(10_000, u8(0xff)))
+  expect exponential(edit bits).integer_part() >= 40_000
+  expect bits.unfinished.all(tape => tape.bytes.is_empty())
+}
+
+test "draws from a generator are those from its bytes, across refills" {
+  var bits = bits_from(random.new(1)), whole = bits_of(random.new(1).bytes(5 * min_refill_bytes))
+  while bits.used() < 8 * 4 * min_refill_bytes {
+    expect "{normal(edit bits)}" == "{normal(edit whole)}"
+    expect "{exponential(edit bits)}" == "{exponential(edit whole)}"
+    expect bits.used() == whole.used()
+  }
+}

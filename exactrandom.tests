@@ -48,3 +48,15 @@ test "samples take two words each" {
   expect memory.memory_size(samples) is some(size)
     and size == memory.memory_size(List.filled(2000, u64(0)))
 }
+
+test "so do samples that have been compared and rounded to floats" {
+  var bits = bits_from(random.new(2))
+  var samples = List.filled_by(1000, _ => normal(edit bits))
+  for edit x in samples {
+    _ = x.is_above(edit bits, Ratio(1, 3))
+    _ = x.to_float(edit bits)
+  }
+
+  expect memory.memory_size(samples) is some(size)
+    and size == memory.memory_size(List.filled(2000, u64(0)))
+}

@@ -55,14 +55,25 @@ test "two samples are ordered as soon as every continuation agrees" (seed: Int) 
   }
 }
 
-test "two scaled samples are ordered only when every continuation agrees" (seed: Int) {
+test "two scaled samples are ordered as soon as every continuation agrees" (seed: Int) {
   var rng = random.new(seed)
   x_line = any_line(edit rng)
   y_line = if rng.chance(0.3) { x_line } else { any_line(edit rng) }
   var x = any_sample(edit rng).scaled(x_line.scale())
   var y = any_sample(edit rng).scaled(y_line.scale()), bits = any_bits(edit rng)
+  (x_before, y_before) = ("{x.sample}", "{y.sample}")
   answer = x.is_less_than(edit bits, edit y)
-  expect agreed_less(x_line.extremes("{x.sample}"), y_line.extremes("{y.sample}")) == answer
+  (x_after, y_after) = ("{x.sample}", "{y.sample}")
+  expect agreed_less(x_line.extremes(x_after), y_line.extremes(y_after)) == answer
+
+  // The last digit went to one of them, and it was open until then.
+  is_open = (x_after != x_before
+      and agreed_less(x_line.extremes(without_last_digit(x_after)), y_line.extremes(y_after))
+        is none)
+    or (y_after != y_before
+      and agreed_less(x_line.extremes(x_after), y_line.extremes(without_last_digit(y_after)))
+        is none)
+  expect is_open or bits.used() == 0
 
   var no_bits = bits_of([])
   expect y.is_less_than(edit no_bits, edit x) != answer

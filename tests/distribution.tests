@@ -57,3 +57,27 @@ test "comparing doesn't bias later digits: the lesser of two exponentials has tw
 
   expect_fit(counts, bin => (F64(-bin) / 8.0).exp())
 }
+
+test "starved draws fit their curve, and leave fair bits for the calls that come between" {
+  set_time_limit(120s)
+  var rng = random.new(4), bits = exactrandom.bits_of([]), counts = [0; 33], digits = [0; 2]
+  while counts.sum() < draws / 10 {
+    bits.feed(rng.bytes(1))
+    var x = normal(edit bits) catch exactrandom.OutOfBits(_) {
+      var own = exactrandom.bits_of([0b01_000000])
+      bits.feed(rng.bytes(1))
+      digits[exponential(edit own).digit(edit bits, 1)] += 1
+      continue
+    }
+
+    var spare = exactrandom.bits_of(rng.bytes(1))
+    eighths = 8 * x.integer_part()
+      + 4 * x.digit(edit spare, 0)
+      + 2 * x.digit(edit spare, 1)
+      + x.digit(edit spare, 2)
+    counts[min(eighths, 32)] += 1
+  }
+
+  expect_fit(counts, bin => (F64(bin) / 8.0 / 2.0.sqrt()).erfc())
+  expect_fit(digits, bin => 1.0 - F64(bin) / 2.0)
+}
