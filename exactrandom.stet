@@ -113,8 +113,6 @@ pub fn Sample.bounds(self) -> (Ratio, Ratio) {
     if @may_be(value) {
       result.0.exact().is_less(value) and value.is_less(result.1.exact())
     }
-  } by {
-    scales.unscaled_changes_nothing(value)
   }
 
   claim result.0.exact().equals(unscaled.lower(@digits))

@@ -20,11 +20,6 @@ pub proof fn extending_keeps_digits(earlier: Digits, later: Digits, added: [u8],
 
   if index < earlier.count() {
     arithmetic.dividing_twice(later.prefix().value(), added.size, earlier.count() - 1 - index)
-    arithmetic.quotient_is_division(
-      earlier.prefix().value(),
-      later.prefix().value(),
-      1 << added.size,
-    )
   } else {
     at = index - earlier.count()
     (head, tail) = (added[..at + 1], added[at + 1..])
@@ -34,8 +29,6 @@ pub proof fn extending_keeps_digits(earlier: Digits, later: Digits, added: [u8],
     upper = earlier.prefix().value() * (1 << head.size) + binary.number_of(head)
     prove later.prefix().value() == upper * (1 << tail.size) + binary.number_of(tail)
     arithmetic.quotient_is_division(upper, later.prefix().value(), 1 << tail.size)
-    prove upper
-      == 2 * (earlier.prefix().value() * (1 << at) + binary.number_of(added[..at])) + added[at] % 2
   }
 }
 
@@ -61,11 +54,8 @@ pub proof fn extending_narrows(earlier: Digits, later: Digits, added: [u8], valu
   (prefix, unit) = (earlier.prefix().value(), 1 << added.size)
   scaled = value.negated_if(earlier.is_negative()).top * (1 << earlier.count())
   shift_of_sum(earlier.count(), added.size)
-  arithmetic.multiplying_keeps_order(prefix * unit, later.prefix().value(), value.bottom)
   arithmetic.multiplying_keeps_order(later.prefix().value() + 1, (prefix + 1) * unit, value.bottom)
   prove prefix * value.bottom * unit < scaled * unit < (prefix + 1) * value.bottom * unit
-  arithmetic.multiplying_keeps_order(scaled, prefix * value.bottom, unit)
-  arithmetic.multiplying_keeps_order((prefix + 1) * value.bottom, scaled, unit)
 }
 
 // A claim about every continuation is always about something.
@@ -79,9 +69,6 @@ pub proof fn the_middle_is_a_continuation(x: Digits) {
 pub proof fn one_integer_is_right(value: Fraction, a: Int, b: Int, mode: Round) {
   require value.rounds_to(a, mode), value.rounds_to(b, mode)
   claim a == b
-
-  arithmetic.multiplying_keeps_order(a + 1, b, value.bottom)
-  arithmetic.multiplying_keeps_order(b + 1, a, value.bottom)
 }
 
 // Nor can a wrong float.

@@ -39,19 +39,11 @@ pub proof fn quotient_is_division(quotient: Int, n: Int, divisor: Int) {
 pub proof fn quotient_of_quotient(outer: Int, inner: Int, n: Int, first: Int, second: Int) {
   require first > 0, is_quotient(inner, n, first), is_quotient(outer, inner, second)
   claim is_quotient(outer, n, first * second)
-
-  multiplying_keeps_order(outer * second, inner, first)
-  multiplying_keeps_order(inner + 1, (outer + 1) * second, first)
 }
 
 pub proof fn dividing_twice(n: Int, first: Int, second: Int) {
   require n >= 0, first >= 0, second >= 0
   claim n / (1 << first) / (1 << second) == n / (1 << (first + second))
-
-  (inner, outer) = (n / (1 << first), n / (1 << first) / (1 << second))
-  shift_of_sum(first, second)
-  quotient_of_quotient(outer, inner, n, 1 << first, 1 << second)
-  quotient_is_division(outer, n, 1 << (first + second))
 }
 
 // Only the difference between two shifts matters to how their results compare.
@@ -64,8 +56,5 @@ pub proof fn shifting_keeps_order(left: Int, right: Int, a: Int, b: Int, c: Int,
   more = max(a - c, c - a)
   shift_of_sum(min(a, c), more)
   shift_of_sum(min(b, d), more)
-  prove left * (1 << max(a, c)) == low_left * (1 << more)
-  prove right * (1 << max(b, d)) == low_right * (1 << more)
   multiplying_keeps_order(low_left, low_right, 1 << more)
-  multiplying_keeps_order(low_right, low_left, 1 << more)
 }

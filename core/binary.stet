@@ -26,19 +26,12 @@ pub spec fn number_of(bits: [u8]) -> Int {
 
 pub proof fn bits_of_joined(first: [u8], second: [u8]) {
   claim bits_in(first + second) == bits_in(first) + bits_in(second)
-
-  prove every i in 0..8 * (first.size + second.size) {
-    bits_in(first + second)[i] == (bits_in(first) + bits_in(second))[i]
-  }
 }
 
 pub proof fn number_of_joined(first: [u8], second: [u8]) {
   claim number_of(first + second) == number_of(first) * (1 << second.size) + number_of(second)
 
-  if second.size > 0 {
-    number_of_joined(first, second[..second.size - 1])
-    prove (first + second)[..first.size + second.size - 1] == first + second[..second.size - 1]
-  }
+  if second.size > 0 { number_of_joined(first, second[..second.size - 1]) }
 }
 
 pub proof fn word_is_its_bits(word: u64, bits: [u8]) {

@@ -83,7 +83,6 @@ pub inline fn Digits.has_one_at(self, index: Size) -> Bool {
   claim result == (@digit_at(index) == 1)
 
   later = @count() - 1 - index
-  proof if later >= prefix_width { arithmetic.powers_grow(prefix_width, later) }
   match self {
     :packed(packed) => later < prefix_width and (packed.prefix() >> later) % 2 == 1
     :long(long) => long.prefix.has_bit(later)
@@ -138,7 +137,6 @@ pub inline fn Digits.extend_to(edit self, edit tape: Tape, count: Int) fails Out
       and packed.prefix().bit_width() + more <= prefix_width
       and count <= max_packed_count {
     prefix = (packed.prefix() << more) + tape.read(more)
-    prove tape.taken_since(old tape) == (old tape).unread()[..more]
     self = :packed(Packed(packed.is_negative(), prefix, count))
   } else {
     @extend_long(edit tape, more)
@@ -168,7 +166,6 @@ fn read_number(edit tape: Tape, width: Size) -> Wide fails OutOfBits {
   spec unread = tape.unread()
   if width <= max_width {
     bits = tape.read(width)
-    prove tape.taken_since(old tape) == unread[..width]
     return Wide(bits)
   }
 
@@ -177,9 +174,6 @@ fn read_number(edit tape: Tape, width: Size) -> Wide fails OutOfBits {
     invariant tape.position == old tape.position + width % 8 + 8 * done
     invariant big_endian(bytes) == number_of(unread[..width % 8 + 8 * done])
 
-    spec at = width % 8 + 8 * done
-    prove unread[..at] + tape.unread()[..8] == unread[..at + 8]
-    proof binary.number_of_joined(unread[..at], tape.unread()[..8])
     bytes.push(u8(tape.read(8)))
   }
 

@@ -139,7 +139,6 @@ inline fn Format.round_end(self, end: End, mode: Round) -> Rounded {
 
   if end.top.is_zero() {
     zero = @round(end.is_negative, 0, @min_exponent, mode)
-    prove @is_end_rounded(end, 0, zero, mode)
     return zero
   }
 
@@ -154,7 +153,6 @@ inline fn Format.round_end(self, end: End, mode: Round) -> Rounded {
   proof dropping_excess(halves, @precision, excess)
   proof coarser_units(end, halves, guess - 1, halves >> excess, excess)
   rounded = @round(end.is_negative, halves >> excess, guess + excess, mode)
-  prove @is_end_rounded(end, halves >> excess, rounded, mode)
   rounded
 }
 
@@ -165,8 +163,6 @@ pub fn to_float(edit x: Digits, affine: Affine, format: Format, mode: Round, edi
   claim if succeeds { surely_rounds_to(x, affine, format, result, mode) }
 
   loop {
-    invariant x.drew(old x, tape, old tape)
-
     (low_end, high_end) = ends(affine.interval(x))
     (low, high) = (format.round_end(low_end, mode), format.round_end(high_end, mode))
     if low.bits(format) == high.bits(format) {

@@ -48,21 +48,11 @@ pub proof fn order_is_transitive(a: Fraction, b: Fraction, c: Fraction) {
   require a.is_at_most(b), b.is_at_most(c)
   claim a.is_at_most(c)
   claim if a.is_less(b) or b.is_less(c) { a.is_less(c) }
-
-  multiplying_keeps_order(a.top * b.bottom, b.top * a.bottom, c.bottom)
-  multiplying_keeps_order(b.top * a.bottom, a.top * b.bottom, c.bottom)
-  multiplying_keeps_order(b.top * c.bottom, c.top * b.bottom, a.bottom)
-  multiplying_keeps_order(c.top * b.bottom, b.top * c.bottom, a.bottom)
-  multiplying_keeps_order(a.top * c.bottom, c.top * a.bottom, b.bottom)
-  multiplying_keeps_order(c.top * a.bottom, a.top * c.bottom, b.bottom)
 }
 
 pub proof fn equality_is_transitive(a: Fraction, b: Fraction, c: Fraction) {
   require a.equals(b), b.equals(c)
   claim a.equals(c)
-
-  order_is_transitive(a, b, c)
-  order_is_transitive(c, b, a)
 }
 
 // Compares a multiple with top / (divisor · 2^shift), in whole numbers.
@@ -79,8 +69,6 @@ pub proof fn comparing_a_multiple(count: Int, exponent: Int, top: Int, divisor: 
     == (left <= right)
 
   (up, down) = (max(exponent, 0), max(-exponent, 0))
-  shift_of_sum(up, shift)
-  prove count * (1 << up) * (divisor * (1 << shift)) == count * divisor * (1 << (up + shift))
   arithmetic.shifting_keeps_order(
     count * divisor,
     top,

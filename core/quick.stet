@@ -40,7 +40,6 @@ pub inline fn unscaled_is_less(edit x: Digits, edit y: Digits, edit tape: Tape) 
     proof first_digits_settle_order(x, y, left, right)
     proof first_digits_settle_order(y, x, right, left)
     if left != right { return (left < right) != a.is_negative() }
-    spec earlier = x
     x.extend_to(edit tape, common + 1)
     prove if y.count() == common {
       is_quotient(left, x.prefix().value(), 1 << (x.count() - common))
@@ -61,8 +60,6 @@ pub inline fn unscaled_to_float(edit x: Digits, format: Format, mode: Round, edi
 
   wanted = format.precision + Int(halves_to_add(mode, false) == 1)
   while x is :packed(packed) {
-    invariant x.drew(old x, tape, old tape)
-
     width = packed.prefix().bit_width()
     exponent = width - packed.count() - format.precision
     if exponent < format.min_exponent { break }
@@ -90,8 +87,6 @@ pub inline fn to_float(
 
   width_exponent = affine.width_exponent()
   while span_of(x, affine) is some(span) {
-    invariant x.drew(old x, tape, old tape)
-
     guess = Wide(span.high).bit_width() - span.divisor.bit_width() - span.shift - format.precision
     if not (format.min_exponent <= guess < format.max_exponent - 1) { break }
     (low, high) = span.units(guess - 1)
@@ -119,8 +114,6 @@ pub inline fn to_integer(edit x: Digits, affine: Affine, mode: Round, edit tape:
 
   x.extend_to(edit tape, affine.width_exponent() - 1)
   while span_of(x, affine) is some(span) {
-    invariant x.drew(old x, tape, old tape)
-
     (least, most) = span.units(-1)
     added = halves_to_add(mode, span.is_negative)
     rounded = (least + added) >> 1
@@ -183,11 +176,6 @@ inline fn Span.units(self, exponent: Int) -> (i128, i128) {
     (@low >> min(dropped, 127), (@high - 1) >> min(dropped, 127))
   } else {
     (@low << -dropped, (@high << -dropped) - 1)
-  }
-
-  proof if dropped >= 0 {
-    shift_is_quotient(@low, dropped)
-    shift_is_quotient(@high - 1, dropped)
   }
 
   proof quotients_bound_span(self, exponent, low, high)

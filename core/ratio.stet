@@ -68,11 +68,6 @@ pub fn Ratio.from_float(x: F64) -> Ratio fails BadNumber {
   if not x.is_finite() { fail :not_finite }
   (significand, exponent) = Format.f64.decode(x.bits())
   ratio = Ratio.reduced(Wide(significand).shl(max(exponent, 0)), Wide(1).shl(max(-exponent, 0)))
-  proof fraction.equality_is_transitive(
-    ratio.exact(),
-    fraction.multiple(significand, exponent),
-    Format.f64.value_of(x.bits()),
-  )
   ratio
 }
 

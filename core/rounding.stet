@@ -119,8 +119,6 @@ pub fn to_integer(edit x: Digits, affine: Affine, mode: Round, edit tape: Tape) 
   // Nothing wider than 2 rounds to one integer, so the digits that get it there are drawn together.
   x.extend_to(edit tape, affine.width_exponent() - 1)
   loop {
-    invariant x.drew(old x, tape, old tape)
-
     (low, high) = ends(affine.interval(x))
     rounded = low.to_integer(mode)
     if rounded == high.to_integer(mode) {
@@ -177,7 +175,6 @@ fn with_point(rounded: Wide, places: Size) -> Text {
   all = rounded.abs().decimal().pad_start(places + 1, '0')
   point = all.size - places
   proof padding_reads_back(rounded.value(), places + 1)
-  prove sign + all[..point] + all[point..] == sign + all
   if places == 0 { "{sign}{all}" } else { "{sign}{all[..point]}.{all[point..]}" }
 }
 

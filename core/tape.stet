@@ -50,7 +50,6 @@ pub fn Tape.remaining(self) -> Size { 8 * @bytes.size - @position }
 pub fn Tape.append(edit self, bytes: [u8]) {
   claim @supplied() == (old self).supplied() + bits_in(bytes) and @taken() == (old self).taken()
 
-  proof binary.bits_of_joined(@bytes, bytes)
   @bytes.extend(bytes)
 }
 
@@ -60,8 +59,6 @@ pub fn Tape.drop_used(edit self) -> Size {
   claim result == @dropped.size - old @dropped.size
 
   count = @position / 8
-  proof binary.bits_of_joined(@bytes[..count], @bytes[count..])
-  prove @bytes[..count] + @bytes[count..] == @bytes
   @dropped = proof_only(@dropped + bits_in(@bytes[..count]))
   @position %= 8
   @bytes.remove_range(0, count)
@@ -90,41 +87,12 @@ pub fn Tape.followed_by(self, next: Tape) -> Tape {
     previous = byte
   }
 
-  spec moved = bytes
   if offset > 0 {
     bytes.push(straddle(previous, next.bytes[at] <<% offset, offset))
   }
 
-  spec head = bytes
-  prove every i in offset..8 * @bytes.size + offset {
-    bit_at(head, i) == bit_at(@bytes, i - offset)
-  }
-
-  prove if offset > 0 {
-    bits_in(head)[8 * @bytes.size + offset..] == bits_in(next.bytes)[next.position..8 * at + 8]
-  } by {
-    prove every i in offset..8 {
-      bit_at(head, 8 * @bytes.size + i) == bit_at(next.bytes, 8 * at + i)
-    }
-
-    prove every i in 0..8 - offset {
-      bits_in(head)[8 * @bytes.size + offset..][i]
-        == bits_in(next.bytes)[next.position..8 * at + 8][i]
-    }
-  }
-
-  prove bits_in(head)[@position + offset..8 * @bytes.size + offset] == @unread() by {
-    prove every i in 0..@unread().size {
-      bits_in(head)[@position + offset..8 * @bytes.size + offset][i] == @unread()[i]
-    }
-  }
-
-  whole = at + Int(offset > 0)
-  bytes.extend(next.bytes[whole..])
-  proof binary.bits_of_joined(head, next.bytes[whole..])
-  proof binary.bits_of_joined(next.bytes[..whole], next.bytes[whole..])
-  prove next.bytes[..whole] + next.bytes[whole..] == next.bytes
-  prove bits_in(bytes) == bits_in(head) + bits_in(next.bytes)[8 * whole..]
+  proof moved_bits_join(self, next, bytes)
+  bytes.extend(next.bytes[at + Int(offset > 0)..])
   Tape { bytes, position: @position + offset }
 }
 

@@ -71,19 +71,13 @@ pub inline fn Wide.bit_width(self) -> Int {
     :small(n) => {
       magnitude = if n < 0 { 0 -% n } else { n }
       top = u64.wrap(magnitude >> 64)
-      prove max(n, -n) == top * (1 << 64) + u64.wrap(magnitude)
-      prove has_width(top, top.bit_width())
-      proof if top > 0 {
-        shift_of_sum(64, top.bit_width())
-        shift_of_sum(64, top.bit_width() - 1)
-      }
+      proof if top > 0 { shift_of_sum(64, top.bit_width()) }
 
       if top == 0 { u64.wrap(magnitude).bit_width() } else { 64 + top.bit_width() }
     }
     :large(n) => {
       width = n.magnitude.bit_length()
       proof power_is_shift(width)
-      proof if width > 0 { power_is_shift(width - 1) }
       width
     }
   }
@@ -98,7 +92,6 @@ pub fn Wide.has_bit(self, index: Size) -> Bool {
   match self {
     :small(n) => {
       proof if index >= 127 { arithmetic.powers_grow(127, index) }
-      prove if n >= 0 and index < 127 { n >> index == n / (1 << index) }
       index < 127 and (n >> index) % 2 == 1
     }
     :large(n) => n.magnitude.has_bit(index)

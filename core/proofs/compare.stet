@@ -21,8 +21,6 @@ proof fn interval_settles_side(x: Digits, affine: Affine, threshold: Fraction, i
     scale.lies_between(affine, x, value)
     if is_above {
       fraction.order_is_transitive(threshold, affine.lower(x), affine.at(value))
-    } else {
-      fraction.order_is_transitive(affine.at(value), affine.upper(x), threshold)
     }
   }
 }
@@ -39,7 +37,6 @@ proof fn aligning_keeps_order(a: Interval, b: Interval) {
   common = min(a.shift, b.shift)
   prove left * (1 << common) == a.high.value() * (b.divisor.value() * (1 << b.shift))
   prove right * (1 << common) == b.low.value() * (a.divisor.value() * (1 << a.shift))
-  arithmetic.multiplying_keeps_order(left, right, 1 << common)
 }
 
 pub proof fn intervals_settle_order(x: Digits, x_affine: Affine, y: Digits, y_affine: Affine) {

@@ -34,9 +34,4 @@ pub proof fn integer_part_is_floor(x: Digits, value: Fraction, whole: Int) {
     Fraction { top: x.prefix().value(), bottom: unit },
     magnitude,
   )
-  fraction.order_is_transitive(
-    magnitude,
-    Fraction { top: x.prefix().value() + 1, bottom: unit },
-    Fraction { top: whole + 1 },
-  )
 }

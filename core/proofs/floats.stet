@@ -26,18 +26,11 @@ proof fn size_of_encoding(format: Format, units: Int, steps: Int) {
   require steps >= 0, 0 <= units <= 2 * hidden_bit, steps == 0 or units >= hidden_bit
 
   claim format.size_of(steps * hidden_bit + units) == units * (1 << steps)
-
-  cases format
 }
 
 proof fn sizes_grow(format: Format, bits: Int) {
   require bits >= 0
   claim format.size_of(bits) < format.size_of(bits + 1)
-
-  hidden_bit = 1 << (format.precision - 1)
-  steps = max(bits / hidden_bit - 1, 0)
-  size_of_encoding(format, bits - steps * hidden_bit, steps)
-  size_of_encoding(format, bits - steps * hidden_bit + 1, steps)
 }
 
 // The numbers that round to a float start here, in halves of the least subnormal.
@@ -64,22 +57,12 @@ proof fn halves_are_inside(format: Format, halves: Int, exponent: Int, added: In
   steps = min(exponent, format.max_exponent) - format.min_exponent
   if exponent > format.max_exponent {
     size_of_encoding(format, 2 * hidden_bit, steps)
-    size_of_encoding(format, 2 * hidden_bit - 1, steps)
-    prove format.infinity_bits() == steps * hidden_bit + 2 * hidden_bit
-    arithmetic.powers_grow(steps + 1, exponent - format.min_exponent)
-    multiplying_keeps_order(2 * hidden_bit, halves, unit)
-    prove 4 * hidden_bit * (1 << steps) <= halves * unit by { cases format }
   } else {
     (units, below) = (halves / 2, steps * hidden_bit + halves / 2)
     size_of_encoding(format, units, steps)
     size_of_encoding(format, units + 1, steps)
-    if below > 0 { sizes_grow(format, below - 1) }
     sizes_grow(format, below + 1)
-    prove 0 <= below < format.infinity_bits() by { cases format }
-    prove own == below + (halves % 2 + added) / 2
     prove halves * unit == 2 * format.size_of(below) + halves % 2 * unit
-    prove format.size_of(below + 1) == format.size_of(below) + unit
-    cases added, halves % 2 == 0
   }
 }
 
@@ -93,10 +76,6 @@ proof fn comparing_multiples(small: Int, least: Int, count: Int, exponent: Int) 
   claim multiple(count, exponent).is_at_most(multiple(small, least)) == (count * unit <= small)
 
   (a, b) = (max(least, 0) + max(-exponent, 0), max(exponent, 0) + max(-least, 0))
-  shift_of_sum(max(least, 0), max(-exponent, 0))
-  shift_of_sum(max(exponent, 0), max(-least, 0))
-  prove multiple(small, least).top * multiple(count, exponent).bottom == small * (1 << a)
-  prove multiple(count, exponent).top * multiple(small, least).bottom == count * (1 << b)
   arithmetic.shifting_keeps_order(small, count, a, b, 0, exponent - least)
 }
 
@@ -110,10 +89,6 @@ proof fn inside_rounds(format: Format, value: Fraction, is_negative: Bool, own: 
     or size.is_less(multiple(format.start_of(own + 1, added), format.min_exponent - 1))
 
   claim format.rounds(value, u64(own + format.sign_bit * Int(is_negative)), mode)
-
-  size_of_encoding(format, 0, 0)
-  unfold format.rounds(value, u64(own + format.sign_bit * Int(is_negative)), mode)
-  cases added
 }
 
 // A number of whole halves of 2^exponent.
@@ -226,7 +201,6 @@ pub proof fn coarser_multiples(count: Int, exponent: Int, fewer: Int, excess: In
   claim multiple(fewer, exponent + excess).is_at_most(multiple(count, exponent))
   claim multiple(count + 1, exponent).is_at_most(multiple(fewer + 1, exponent + excess))
 
-  comparing_multiples(count, exponent, fewer, exponent + excess)
   comparing_multiples(count + 1, exponent, fewer + 1, exponent + excess)
 }
 
@@ -291,19 +265,13 @@ proof fn widths_give_units(
     1 << (top_width - 1),
   )
   shift_of_sum(divisor_width, precision)
-  prove (1 << divisor_width) * (1 << precision) <= (count + 1) * divisor
-  multiplying_keeps_order(count + 1, 1 << precision, divisor)
-  multiplying_keeps_order(1 << divisor_width, divisor, 1 << precision)
 }
 
 proof fn sizes_keep_order(format: Format, first: Int, second: Int) {
   require 0 <= first <= second
   claim format.size_of(first) <= format.size_of(second)
 
-  if first < second {
-    sizes_keep_order(format, first, second - 1)
-    sizes_grow(format, second - 1)
-  }
+  if first < second { sizes_keep_order(format, first, second - 1) }
 }
 
 pub proof fn later_float_is_wrong(format: Format, value: Fraction, a: u64, b: u64, mode: Round) {
@@ -322,6 +290,5 @@ pub proof fn later_float_is_wrong(format: Format, value: Fraction, a: u64, b: u6
     prove end <= start
     size = value.negated_if(is_negative)
     multiplying_keeps_order(end, start, size.bottom)
-    cases format, added
   }
 }

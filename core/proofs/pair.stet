@@ -12,15 +12,10 @@ proof fn dealing_twice(all: [u8], deal: Deal, more: [u8], first: [u8], second: [
 
   if more.size > 0 {
     rest = more[..more.size - 1]
-    prove (all + more)[..all.size + more.size - 1] == all + rest
     if first.last() == more.last() and is_dealt(rest, first[..first.size - 1], second) {
       dealing_twice(all, deal, rest, first[..first.size - 1], second)
-      prove (deal.first + first)[..deal.first.size + first.size - 1]
-        == deal.first + first[..first.size - 1]
     } else {
       dealing_twice(all, deal, rest, first, second[..second.size - 1])
-      prove (deal.second + second)[..deal.second.size + second.size - 1]
-        == deal.second + second[..second.size - 1]
     }
   }
 }
@@ -32,8 +27,6 @@ pub proof fn one_draws(earlier: Pair, later: Pair) {
 
   taken = later.tape.taken_since(earlier.tape)
   dealing_to_one(taken)
-  prove later.drew_by(earlier, Deal { first: taken, second: [] })
-    or later.drew_by(earlier, Deal { first: [], second: taken })
 }
 
 pub proof fn drawing_twice(start: Pair, middle: Pair, end: Pair) {
@@ -64,15 +57,11 @@ proof fn joining_deals(start: Pair, middle: Pair, end: Pair, a: Deal, b: Deal) {
     b.second,
   )
   digits.extending_twice(start.x, middle.x, end.x, a.first, b.first)
-  digits.extending_twice(start.y, middle.y, end.y, a.second, b.second)
-  prove end.drew_by(start, Deal { first: a.first + b.first, second: a.second + b.second })
 }
 
 pub proof fn drawing_nothing(pair: Pair) {
   about pair.drew(pair)
   claim pair.drew(pair)
-
-  one_draws(pair, pair)
 }
 
 pub proof fn first_draws(start: Pair, x: Digits, y: Digits, tape: Tape, later: Digits, rest: Tape) {

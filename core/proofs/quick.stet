@@ -2,8 +2,6 @@ part of quick
 
 proof fn signs_settle_order(x: Digits, y: Digits) {
   claim if x.is_negative() and not y.is_negative() { is_surely_less(x, unscaled, y, unscaled) } by {
-    prove unscaled.most(x) * unscaled.denominator_for(y) <= 0
-    prove unscaled.least(y) * unscaled.denominator_for(x) >= 0
     compare.intervals_settle_order(x, unscaled, y, unscaled)
   }
 }
@@ -30,7 +28,6 @@ proof fn first_digits_settle_order(x: Digits, y: Digits, left: Int, right: Int) 
   prove (right < left) == ((b + 1) * x_more <= a * y_more)
   multiplying_keeps_order((a + 1) * y_more, b * x_more, 1 << common)
   multiplying_keeps_order((b + 1) * x_more, a * y_more, 1 << common)
-  prove (left < right) == ((a + 1) * (1 << y.count()) <= b * (1 << x.count()))
   prove (right < left) == ((b + 1) * (1 << x.count()) <= a * (1 << y.count()))
   if left != right and (left < right) != x.is_negative() {
     compare.intervals_settle_order(x, unscaled, y, unscaled)
@@ -41,17 +38,8 @@ proof fn shift_fits(n: i128, width: Int, count: Int) {
   require arithmetic.has_width(max(n, -n), width), count >= 0, width + count <= 124
   claim n <<% count == n * (1 << count)
 
-  shift_of_sum(width, count)
   arithmetic.powers_grow(width + count, 124)
   multiplying_keeps_order(max(n, -n), 1 << width, 1 << count)
-  prove -(1 << 124) <= n * (1 << count) <= 1 << 124
-}
-
-proof fn shift_is_quotient(n: i128, count: Int) {
-  require n >= 0, count >= 0
-  claim is_quotient(n >> min(count, 127), n, 1 << count)
-
-  if count > 127 { arithmetic.powers_grow(127, count) }
 }
 
 proof fn quotients_bound_span(span: Span, exponent: Int, low: Int, high: Int) {
@@ -66,9 +54,7 @@ proof fn quotients_bound_span(span: Span, exponent: Int, low: Int, high: Int) {
   claim span.edge(span.high).is_at_most(multiple(high / span.divisor + 1, exponent))
 
   prove 0 <= span.low * up < span.high * up
-  prove 0 <= low <= high
   arithmetic.quotient_of_quotient(low / span.divisor, low, span.low * up, down, span.divisor)
-  arithmetic.quotient_of_quotient(high / span.divisor, high, span.high * up - 1, down, span.divisor)
   fraction.comparing_a_multiple(low / span.divisor, exponent, span.low, span.divisor, span.shift)
   fraction.comparing_a_multiple(
     high / span.divisor + 1,
@@ -132,14 +118,10 @@ proof fn own_digits_settle_float(
   fine = -x.count() - 1
   excess = width - format.precision
   last = halves + Int(excess == 0)
-  prove 1 << format.precision <= halves <= last < 2 << format.precision by { cases format }
-  prove is_quotient(halves, 2 * prefix, 1 << excess)
-  prove is_quotient(last, 2 * prefix + 1, 1 << excess)
+  prove 1 << format.precision <= halves <= last < 2 << format.precision
   floats.coarser_multiples(2 * prefix, fine, halves, excess)
   floats.coarser_multiples(2 * prefix + 1, fine, last, excess)
   (near, far) = (unscaled.near(x, x.is_negative()), unscaled.far(x, x.is_negative()))
-  prove multiple(2 * prefix, fine).is_at_most(near)
-  prove far.is_at_most(multiple(2 * prefix + 2, fine))
   fraction.order_is_transitive(multiple(halves, exponent - 1), multiple(2 * prefix, fine), near)
   fraction.order_is_transitive(
     far,
@@ -190,7 +172,6 @@ proof fn span_settles_float(
 
   (least, most) = (low >> excess, high >> excess)
   floats.dropping_excess(high, format.precision, excess)
-  prove least <= most
   floats.coarser_multiples(low, guess - 1, least, excess)
   floats.coarser_multiples(high, guess - 1, most, excess)
   fraction.order_is_transitive(

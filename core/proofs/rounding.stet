@@ -25,9 +25,7 @@ proof fn quotient_counts_units(end: End, exponent: Int, shifted: Int, units: Int
 
   claim end.has_units(units, exponent)
 
-  arithmetic.quotient_of_quotient(units, shifted, top, 1 << max(dropped, 0), end.divisor.value())
   prove top >= 0
-  prove units >= 0
   fraction.comparing_a_multiple(units, exponent, end.top.value(), end.divisor.value(), end.shift)
   fraction.comparing_a_multiple(
     units + 1,
@@ -43,17 +41,9 @@ proof fn halves_settle_value(value: Fraction, first: Int, last: Int, integer: In
   require rounded_signed(first, mode) == integer, rounded_signed(last, mode) == integer
   claim value.rounds_to(integer, mode)
 
-  multiplying_keeps_order(0, first, value.bottom)
-  multiplying_keeps_order(last + 1, 0, value.bottom)
   multiplying_keeps_order(2 * integer - 2, first, value.bottom)
-  multiplying_keeps_order(2 * integer - 1, first, value.bottom)
   multiplying_keeps_order(2 * integer, first, value.bottom)
-  multiplying_keeps_order(last + 1, 2 * integer, value.bottom)
-  multiplying_keeps_order(last + 1, 2 * integer + 1, value.bottom)
   multiplying_keeps_order(last + 1, 2 * integer + 2, value.bottom)
-  multiplying_keeps_order(last + 1, first, value.bottom)
-  prove first <= last
-  cases mode
 }
 
 // If an interval's first and last halves round alike, then so does all of it.
@@ -101,5 +91,4 @@ proof fn padding_reads_back(n: Int, width: Int) {
 
   digits_are_chars(digits)
   prove sign + digits.pad_start(width, '0') == zero_padded(n, sign.size + width)
-  int_reads_back(n, sign.size + width)
 }

@@ -1,7 +1,5 @@
 part of scale
 
-pub proof fn unscaled_changes_nothing(value: Fraction) { claim unscaled.at(value) == value }
-
 // Once it's scaled, every continuation is strictly inside the interval that the code works with.
 pub proof fn lies_between(affine: Affine, x: Digits, value: Fraction) {
   require x.may_be(value)
