@@ -80,6 +80,14 @@ pub proof fn one_float_is_right(format: Format, value: Fraction, a: u64, b: u64,
   if b < a { floats.later_float_is_wrong(format, value, b, a, mode) }
 }
 
+// The claims share the table of formats with the code, so this ties it to the language's floats.
+pub proof fn the_formats_are_ieee() {
+  claim Format.f64.value_of(F64(1).bits()).equals(Fraction { top: 1 })
+  claim Format.f32.value_of(F32(1).bits()).equals(Fraction { top: 1 })
+  claim Format.f64.infinity_bits() == F64.infinity().bits()
+  claim Format.f32.infinity_bits() == F32.infinity().bits()
+}
+
 // A scale takes x to factor · x + offset, however the two fractions are written.
 pub proof fn scaling_is_exact(given: Scale, factor: Fraction, offset: Fraction, x: Fraction) {
   require given.factor().equals(factor), given.offset().equals(offset)

@@ -24,10 +24,6 @@ pub spec fn number_of(bits: [u8]) -> Int {
   2 * number_of(bits[..bits.size - 1]) + last % 2
 }
 
-pub proof fn bits_of_joined(first: [u8], second: [u8]) {
-  claim bits_in(first + second) == bits_in(first) + bits_in(second)
-}
-
 pub proof fn number_of_joined(first: [u8], second: [u8]) {
   claim number_of(first + second) == number_of(first) * (1 << second.size) + number_of(second)
 
