@@ -45,7 +45,7 @@ spec fn Bits.supplied(self) -> [u8] { @tape.supplied() }
 // How many of those have gone to a call, including those that unfinished draws have.
 spec fn Bits.taken(self) -> Int { @tape.taken() }
 
-spec fn Bits.is_spent(self) -> Bool { @taken() == @supplied().size }
+spec fn Bits.left(self) -> Int { @supplied().size - @taken() }
 
 // Takes bits from a source, which is read a few thousand bytes ahead.
 pub fn bits_from<S: Source + Owned>(take source: S) -> Bits<S> {
@@ -64,6 +64,7 @@ pub fn bits_of(take bytes: List<u8>) -> Bits<NoSource> {
 // Adds bytes, to be used after those that are already held.
 pub fn Bits.feed(edit self, bytes: [u8]) {
   claim @supplied() == (old self).supplied() + bits_in(bytes) and @taken() == (old self).taken()
+  claim identical(@unfinished, old @unfinished)
 
   @dropped += @tape.drop_used()
   @tape.append(bytes)
@@ -76,9 +77,6 @@ pub fn Bits.used(self) -> Int {
 
 // Runs a step, and repeats it with more bits each time that it runs out, while the source has any.
 inline fn Bits.run<S: Source + Owned, R>(edit self, step: fn(edit Tape) -> R fails OutOfBits) -> R {
-  // No bit is made up.
-  claim never uses Tape.append except [Bits.refill]
-
   loop {
     return step(edit @tape) catch _ {
       @refill(held: @tape.remaining())
@@ -111,7 +109,6 @@ spec fn Bits.gave<S: Source + Owned>(self, digits: Digits, curve: Curve, start: 
 }
 
 inline fn Bits.sample(edit self, curve: Curve) -> Digits {
-  claim never uses Tape.append except [Bits.refill]
   claim if succeeds { @gave(result, curve, old self) }
   claim if fails { @is_keeping(curve, old self) and @tape.remaining() == 0 }
 

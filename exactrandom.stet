@@ -71,16 +71,18 @@ pub Sample is Shown {
 
 // Draws from the exponential distribution with mean 1.
 pub fn exponential<S: Source + Owned>(edit bits: Bits<S>) -> Sample fails S.Failure | OutOfBits {
+  claim never uses Tape.append except [Bits.refill]
   claim if succeeds { bits.gave(result.digits, :exponential, old bits) }
-  claim if fails { bits.is_keeping(:exponential, old bits) and bits.is_spent() }
+  claim if fails { bits.is_keeping(:exponential, old bits) and bits.left() == 0 }
 
   Sample { digits: bits.sample(:exponential) }
 }
 
 // Draws from the normal distribution with mean 0 and standard deviation 1.
 pub fn normal<S: Source + Owned>(edit bits: Bits<S>) -> Sample fails S.Failure | OutOfBits {
+  claim never uses Tape.append except [Bits.refill]
   claim if succeeds { bits.gave(result.digits, :normal, old bits) }
-  claim if fails { bits.is_keeping(:normal, old bits) and bits.is_spent() }
+  claim if fails { bits.is_keeping(:normal, old bits) and bits.left() == 0 }
 
   Sample { digits: bits.sample(:normal) }
 }
@@ -124,9 +126,11 @@ pub fn Sample.bounds(self) -> (Ratio, Ratio) {
 // Draws digits until there are at least `count` after the point.
 pub fn Sample.refine<S: Source + Owned>(edit self, edit bits: Bits<S>, count: Size)
     fails S.Failure | OutOfBits {
+  claim never uses Tape.append except [Bits.refill]
   claim @drew(old self, bits, old bits)
   claim @digit_count()
     == if succeeds { max(count, (old self).digit_count()) } else { (old self).digit_count() }
+  claim if fails { bits.left() < count - @digit_count() }
 
   bits.run((edit tape) => {
     invariant @drew(old self, bits, old bits) and @digit_count() == (old self).digit_count()
@@ -138,8 +142,10 @@ pub fn Sample.refine<S: Source + Owned>(edit self, edit bits: Bits<S>, count: Si
 // Returns a binary digit of the magnitude, which is 0 or 1. Digit 0 is the first after the point.
 pub fn Sample.digit<S: Source + Owned>(edit self, edit bits: Bits<S>, index: Size) -> Int
     fails S.Failure | OutOfBits {
+  claim never uses Tape.append except [Bits.refill]
   claim @drew(old self, bits, old bits)
   claim if succeeds { index < @digit_count() and result == @digits.digit_at(index) }
+  claim if fails { bits.left() <= index - @digit_count() }
 
   bits.run((edit tape) => {
     invariant @drew(old self, bits, old bits)
@@ -153,6 +159,7 @@ pub fn Sample.digit<S: Source + Owned>(edit self, edit bits: Bits<S>, index: Siz
 // Whether it's above a threshold. It never equals one, so false means that it's below.
 pub fn Sample.is_above<S: Source + Owned>(edit self, edit bits: Bits<S>, threshold: Ratio) -> Bool
     fails S.Failure | OutOfBits {
+  claim never uses Tape.append except [Bits.refill]
   claim @drew(old self, bits, old bits)
   claim if succeeds {
     every value: Fraction {
@@ -163,7 +170,7 @@ pub fn Sample.is_above<S: Source + Owned>(edit self, edit bits: Bits<S>, thresho
   }
 
   claim if fails {
-    bits.is_spent() and compare.straddles(@digits, unscaled, threshold.exact())
+    bits.left() == 0 and compare.straddles(@digits, unscaled, threshold.exact())
   }
 
   bits.run((edit tape) => {
@@ -179,6 +186,7 @@ pub fn Sample.is_less_than<S: Source + Owned>(
   edit bits: Bits<S>,
   edit other: Sample,
 ) -> Bool fails S.Failure | OutOfBits {
+  claim never uses Tape.append except [Bits.refill]
   claim both_drew((self, other), (old self, old other), bits, old bits)
   claim if succeeds {
     every mine: Fraction {
@@ -191,7 +199,7 @@ pub fn Sample.is_less_than<S: Source + Owned>(
   }
 
   claim if fails {
-    bits.is_spent() and compare.overlap(@digits, unscaled, other.digits, unscaled)
+    bits.left() == 0 and compare.overlap(@digits, unscaled, other.digits, unscaled)
   }
 
   bits.run((edit tape) => {
@@ -207,6 +215,7 @@ pub fn Sample.to_int<S: Source + Owned>(
   edit bits: Bits<S>,
   mode: Round = :half_even,
 ) -> Int fails S.Failure | OutOfBits {
+  claim never uses Tape.append except [Bits.refill]
   claim @drew(old self, bits, old bits)
   claim if succeeds {
     every value: Fraction {
@@ -230,6 +239,7 @@ pub fn Sample.to_decimal<S: Source + Owned>(
   places: Size,
   mode: Round = :half_even,
 ) -> Text fails S.Failure | OutOfBits {
+  claim never uses Tape.append except [Bits.refill]
   claim @drew(old self, bits, old bits)
   claim if succeeds {
     rounding.without_point(result, places) is some(units) and every value: Fraction {
@@ -252,6 +262,7 @@ pub fn Sample.to_float<S: Source + Owned>(
   edit bits: Bits<S>,
   mode: Round = :half_even,
 ) -> F64 fails S.Failure | OutOfBits {
+  claim never uses Tape.append except [Bits.refill]
   claim @drew(old self, bits, old bits)
   claim if succeeds {
     every value: Fraction {
@@ -274,6 +285,7 @@ pub fn Sample.to_f32<S: Source + Owned>(
   edit bits: Bits<S>,
   mode: Round = :half_even,
 ) -> F32 fails S.Failure | OutOfBits {
+  claim never uses Tape.append except [Bits.refill]
   claim @drew(old self, bits, old bits)
   claim if succeeds {
     every value: Fraction {

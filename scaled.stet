@@ -50,6 +50,7 @@ pub fn Scaled.bounds(self) -> (Ratio, Ratio) {
 // Whether it's above a threshold. It never equals one, so false means that it's below.
 pub fn Scaled.is_above<S: Source + Owned>(edit self, edit bits: Bits<S>, threshold: Ratio) -> Bool
     fails S.Failure | OutOfBits {
+  claim never uses Tape.append except [Bits.refill]
   claim @drew(old self, bits, old bits)
   claim if succeeds {
     every value: Fraction {
@@ -61,7 +62,7 @@ pub fn Scaled.is_above<S: Source + Owned>(edit self, edit bits: Bits<S>, thresho
   }
 
   claim if fails {
-    bits.is_spent() and compare.straddles(@sample.digits, affine_of(@scale), threshold.exact())
+    bits.left() == 0 and compare.straddles(@sample.digits, affine_of(@scale), threshold.exact())
   }
 
   bits.run((edit tape) => {
@@ -79,6 +80,7 @@ pub fn Scaled.is_less_than<S: Source + Owned>(
 ) -> Bool fails S.Failure | OutOfBits {
   spec earlier = (old @sample, old other.sample)
 
+  claim never uses Tape.append except [Bits.refill]
   claim both_drew((@sample, other.sample), earlier, bits, old bits)
   claim identical((@scale, other.scale), (old @scale, old other.scale))
   claim if succeeds {
@@ -93,7 +95,7 @@ pub fn Scaled.is_less_than<S: Source + Owned>(
   }
 
   claim if fails {
-    bits.is_spent()
+    bits.left() == 0
       and compare.overlap(
         @sample.digits,
         affine_of(@scale),
@@ -124,6 +126,7 @@ pub fn Scaled.to_int<S: Source + Owned>(
   edit bits: Bits<S>,
   mode: Round = :half_even,
 ) -> Int fails S.Failure | OutOfBits | TooLarge {
+  claim never uses Tape.append except [Bits.refill]
   claim @drew(old self, bits, old bits)
   claim if succeeds {
     every value: Fraction {
@@ -154,6 +157,7 @@ pub fn Scaled.to_decimal<S: Source + Owned>(
   places: Size,
   mode: Round = :half_even,
 ) -> Text fails S.Failure | OutOfBits {
+  claim never uses Tape.append except [Bits.refill]
   claim @drew(old self, bits, old bits)
   claim if succeeds {
     rounding.without_point(result, places) is some(units) and every value: Fraction {
@@ -177,6 +181,7 @@ pub fn Scaled.to_float<S: Source + Owned>(
   edit bits: Bits<S>,
   mode: Round = :half_even,
 ) -> F64 fails S.Failure | OutOfBits {
+  claim never uses Tape.append except [Bits.refill]
   claim @drew(old self, bits, old bits)
   claim if succeeds {
     every value: Fraction {
@@ -199,6 +204,7 @@ pub fn Scaled.to_f32<S: Source + Owned>(
   edit bits: Bits<S>,
   mode: Round = :half_even,
 ) -> F32 fails S.Failure | OutOfBits {
+  claim never uses Tape.append except [Bits.refill]
   claim @drew(old self, bits, old bits)
   claim if succeeds {
     every value: Fraction {
