@@ -5,13 +5,20 @@
   it has probability zero. So a sample lies strictly between its bounds, 0.1… is above one half,
   and no comparison or rounding ever ties. Saying yes would cost each call some more digits.
 
+- **May other calls come between a draw that ran out and its repeat?** We say yes. They get the next
+  bits that nothing has looked at, and the repeat goes on with the bits that they leave. Finishing
+  the draw first would give the same answers as if it had never run out, but would make those calls
+  fail until it was finished.
+
 ## Rules that must always hold
 1. My samples follow the exponential or the normal distribution exactly, however far out the tail.
 2. Asking for more digits never changes those already drawn.
 3. I get a comparison or a rounding only when every possible continuation agrees with it.
-4. If my random bits run out, I'm told. No bit is made up, and none is used twice.
+4. If my random bits run out, I'm told. No bit is made up, and none is used twice. A bit that one
+   call has depended on never goes to another, even if the first ran out.
 5. Running out spoils nothing: if I add bits and repeat the call, I get the answer that I'd have
-   had if they'd been there from the start.
+   had if they'd been there from the start. A call in between takes some of those bits, but biases
+   neither answer.
 6. A comparison or a rounding draws digits only while its answer is still open.
 7. A sample usually takes two words, and nothing on the heap.
 

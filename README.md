@@ -83,13 +83,28 @@ bench/main.stet measured these on one core of an AMD EPYC, including the generat
 `refine` draws a billion digits in under a second. Drawing n digits one at a time, as a comparison does while it's tied, takes time in proportion to n²: a third of a second for 300,000.
 
 ## What's proved
-These are about calls that return. The indexes and sums that aren't proved are checked at run time.
-- The step that adds digits to a sample keeps its sign, its integer part and its earlier digits, and uses up one bit for each new digit. It fails exactly when too few bits are held, and then leaves the sample as it was.
-- Reading a given number of random bits fails exactly when it would go past the last one.
-- `is_above`, and `is_less_than` on a `Scaled`, answer only when every continuation agrees. That's proved of the loops that compare. Making their ratios and scales, and the methods that call them, are only tested.
+These are claims on the calls that you make, so they cover the word-sized fast paths as well as the general code. They're about calls that return or fail, and don't rule out a panic or an endless run. They assume what's proved of Stet's `big` and std, and are proved with `random.Rng` or a stand-in as the `Source`. A *continuation* is any fraction that has the sample's sign and begins with its digits.
+
+- **Digits stay, and new ones are your bits.** Each call on a sample keeps its sign, its integer part and its digits, even if it fails. Each bit that it takes becomes the sample's next digit, in order, or in `is_less_than` the next digit of one of the two. It adds no other digits. `refine` and `digit` fail only if too few bits are left.
+- **No bit is lost or given to two calls.** `bits_of`, `feed` and a refill add just the bytes that they're given, after those that are held. Calls take bits from the front, and can add them only by a refill.
+- **A draw that runs out keeps its bits to itself.** It keeps all that were left, and no other call takes or changes them. The next draw of that curve returns what the sampler makes of those bits, followed by the ones that it takes.
+- **Every continuation agrees with a comparison.** That's `is_above` and `is_less_than`, on a `Sample` or a `Scaled`. One fails only if every bit is taken and the intervals still overlap.
+- **Every continuation rounds to the answer.** That's `to_int`, `to_decimal`, `to_float` and `to_f32`, in every mode, and includes the decimal's text, subnormals, signed zeros and overflow. No other integer or float would meet the claim, and `TooLarge` means that the right integer doesn't fit.
+- **An answer is never contradicted later,** since more digits only rule continuations out. `bounds`, `digit`, `is_negative` and `integer_part` are right about the digits too.
+- **The answer is about the numbers that you gave.** A `Ratio` or a `Scale` has exactly the value of its integers, floats or ratios, and is refused only for a zero denominator, a zero factor, an infinity or a NaN. `scaled` and `then` apply scales in your order.
+
+proved.stet says what the claims' words mean for a caller, and `stet prove --list-claims` lists them all.
+
+## What's checked at run time
+Each of these panics if it's broken.
+- That a common factor divides exactly, whenever big integers are put in their lowest terms. `big`'s gcd isn't proved.
+- That a repeated draw uses all the bits that it had kept.
+- The indexes, sums and ranges that aren't proved.
 
 ## What's only tested
-- **The distributions.** The trials' chances are bracketed by trying every string of 32 bits. The samplers are compared bit for bit with a plain version, and a million draws with each curve. Rigged bits reach the far tails.
-- **Rounding,** in every mode, and `is_less_than` on a `Sample`. Big-integer arithmetic confirms that every continuation agrees, and that one digit fewer wouldn't have done. That includes subnormals and overflow.
-- That new digits are your bits, in order, and that running out and repeating a call changes no answer.
-- That a sample takes two words.
+- **The distributions.** Nothing is proved of what the sampler makes of its bits. The trials' chances are bracketed by trying every string of 32 bits. The samplers are compared bit for bit with a plain version, their tables with their steps, and a million draws with each curve. Rigged bits reach the far tails.
+- **That a draw or a rounding comes at all.** Their claims would let them run out of bits every time.
+- **That a comparison or a rounding draws no digit more than it needs.** Big-integer arithmetic confirms that one fewer wouldn't have done.
+- **That running out and repeating a call changes no answer,** and that the calls in between get fair bits. That's tried on every pair of bytes, and against a plain model of mixed calls.
+- That ratios are in their lowest terms, what `used()` counts, and how samples and ratios print.
+- That a sample takes two words, even once it's rounded to a float.

@@ -3,7 +3,8 @@
 part of exactrandom
 
 // A call needed more random bits than there were. Nothing is lost: supply more and repeat the call,
-// and it gives the answer that it would have given had they been there from the start.
+// and it gives the answer that it would have given had they been there from the start. Other calls
+// may come in between. They take some of the new bits, and bias nothing.
 pub type OutOfBits = tapes.OutOfBits
 
 // A supply of bits that are independent, and as likely to be 0 as 1.
@@ -116,8 +117,7 @@ inline fn Bits.sample(edit self, curve: Curve) -> Digits {
   @tape.all_or_nothing((edit tape) => curve.draw(edit tape)) catch _ { @finish_sample(curve) }
 }
 
-// A draw that runs out keeps the bits that it took, and the next draw of its curve starts with
-// them.
+// A draw that runs out keeps its bits, and the next draw of its curve starts with them.
 // - Starting again on new bits would thin the tail, since large numbers take more bits.
 // - No other call can have them, since bits that are known to leave a draw unfinished aren't fair.
 fn Bits.finish_sample(edit self, curve: Curve) -> Digits {
