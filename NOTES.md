@@ -4,7 +4,6 @@
 - **Is an endless run of 0s, or of 1s, a "possible continuation"?** We say no, as Karney does, since
   it has probability zero. So a sample lies strictly between its bounds, 0.1… is above one half,
   and no comparison or rounding ever ties. Saying yes would cost each call some more digits.
-
 - **May other calls come between a draw that ran out and its repeat?** We say yes. They get the next
   bits that nothing has looked at, and the repeat goes on with the bits that they leave. Finishing
   the draw first would give the same answers as if it had never run out, but would make those calls

@@ -10,9 +10,23 @@ pub proof fn lies_between(affine: Affine, x: Digits, value: Fraction) {
   magnitude = value.negated_if(x.is_negative()).top
   slope = if x.is_negative() { -affine.factor.value() } else { affine.factor.value() }
   scaled = (slope * magnitude + affine.offset.value() * value.bottom) * unit
-  multiplying_keeps_order(magnitude * unit, prefix * value.bottom, max(slope, -slope))
-  multiplying_keeps_order((prefix + 1) * value.bottom, magnitude * unit, max(slope, -slope))
-  prove affine.least(x) * value.bottom < scaled < affine.most(x) * value.bottom
+
+  // Its distance from each end is the slope times its distance from that end before it was scaled.
+  (gone, left) =
+    (magnitude * unit - prefix * value.bottom, (prefix + 1) * value.bottom - magnitude * unit)
+  prove scaled - affine.numerator_at(x, prefix) * value.bottom == slope * gone
+    and affine.numerator_at(x, prefix + 1) * value.bottom - scaled == slope * left
+
+  // A negative slope swaps the ends.
+  prove if slope > 0 {
+    slope * gone > 0 and slope * left > 0
+  } else {
+    slope * gone < 0 and slope * left < 0
+  }
+
+  prove affine.least(x) * value.bottom < scaled < affine.most(x) * value.bottom by {
+    cases slope > 0
+  }
 
   shift_of_sum(affine.shift, x.count())
   prove affine.denominator_for(x) == denominator * unit
