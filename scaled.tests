@@ -23,3 +23,8 @@ test "a scale has to be finite, and its factor can't be zero" {
   expect Scale.from_floats(-0.0) fails :zero_factor
   expect Scale.from_floats(1.0, offset: F64.nan()) fails :not_finite
 }
+
+test "a sample that's sure to be too large for an Int needs no bits to say so" {
+  var x = one_and_a_half().scaled(Scale.from_floats(each(1e300, -1e300))), bits = bits_of([])
+  expect x.to_int(edit bits) fails TooLarge {}
+}
