@@ -65,6 +65,49 @@ test "a scaled sample rounds to a decimal as soon as every continuation agrees" 
   }
 }
 
+// TooLarge is an answer too. Its two sides are told apart, since all the Ints lie between them.
+type IntAnswer = fits(Int) | too_low | too_high
+
+fn too_large(value: Fraction) -> IntAnswer {
+  if value.top.negative { :too_low } else { :too_high }
+}
+
+fn plain_int(value: Fraction, mode: Round) -> IntAnswer {
+  if plain_units(value, 0, mode)?.to_int() is some(n) { :fits(n) } else { too_large(value) }
+}
+
+fn expect_scaled_int(edit rng: random.Rng, line: Line, mode: Round) {
+  var x = any_sample(edit rng).scaled(line.scale()), bits = any_bits(edit rng)
+  before = "{x.sample}"
+  answer = IntAnswer.fits(x.to_int(edit bits, mode)) catch TooLarge(_) {
+    too_large(line.at("{x.sample}", "1"))
+  }
+
+  expect_just_settled(answer, line, before, "{x.sample}", value => plain_int(value, mode))
+}
+
+test "a scaled sample rounds to an Int, or is too large, as soon as every continuation agrees" (
+  seed: Int,
+) {
+  mode = each(Round.all)
+  var rng = random.stream(seed, Int(mode))
+  line = any_line(edit rng)
+  expect_scaled_int(edit rng, line, mode)
+}
+
+test "so does one that's close to either end of the Ints" {
+  (sign, mode) = (each(-1, 1), each(Round.all))
+  var rng = random.stream(sign, Int(mode))
+  for exponent in [-2, 0, 1, 2, 30, 60, 61, 62, 63, 64] {
+    for offset in [fraction(0), fraction(sign, exponent: 63), fraction(sign * Int.max_value())] {
+      for direction in [-1, 1] {
+        factor = fraction(direction, exponent: exponent)
+        expect_scaled_int(edit rng, Line { factor, offset }, mode)
+      }
+    }
+  }
+}
+
 test "a decimal has a digit before its point, and zero has no sign" {
   // This is just under -1/64.
   var bits = bits_of([0b0_1_000010, 0, 0, 0])
