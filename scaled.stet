@@ -135,19 +135,17 @@ pub fn Scaled.to_int<S: Source + Owned>(
   }
 
   claim if fails TooLarge(_) {
-    any integer: Wide {
-      not (Int.min_value() <= integer.value() <= Int.max_value())
-        and rounding.surely_rounds_to(@sample.digits, affine_of(@scale), integer.value(), mode)
-    }
+    rounding.surely_overflows(@sample.digits, affine_of(@scale), mode)
   }
 
   rounded = bits.run((edit tape) => {
     invariant @drew(old self, bits, old bits)
 
-    quick.to_integer(edit @sample.digits, affine_of(@scale), mode, edit tape)
+    if quick.overflows(edit @sample.digits, affine_of(@scale), mode, edit tape) { return none }
+    quick.to_integer(edit @sample.digits, affine_of(@scale), mode, edit tape).to_int()
   })
 
-  rounded.to_int() else fail TooLarge {}
+  rounded else fail TooLarge {}
 }
 
 // Rounds to any number of decimal places, as in "-0.4172".

@@ -128,6 +128,17 @@ pub inline fn to_integer(edit x: Digits, affine: Affine, mode: Round, edit tape:
   rounding.to_integer(edit x, affine, mode, edit tape)
 }
 
+pub inline fn overflows(edit x: Digits, affine: Affine, mode: Round, edit tape: Tape) -> Bool
+    fails OutOfBits {
+  claim x.drew(old x, tape, old tape)
+  claim if succeeds and result { rounding.surely_overflows(x, affine, mode) }
+
+  // Its magnitude is under 2^62 if both the factor's part and the offset's are under 2^61.
+  integer_width = max(x.prefix().bit_width() - x.count(), 0)
+  width = max(affine.factor.bit_width() + integer_width, affine.offset.bit_width()) - affine.shift
+  width > 61 and rounding.overflows(edit x, affine, mode, edit tape)
+}
+
 // An interval on one side of zero. Its magnitudes are strictly between `low` and `high`, each
 // divided by divisor · 2^shift.
 data Span { is_negative: Bool, low: i128, high: i128, divisor: u64, shift: Size }

@@ -63,5 +63,10 @@ test "each fast path gives its general version's answer, from the same digits" (
       (edit run) => to_integer(edit run.x, affine, mode, edit run.tape),
       (edit run) => rounding.to_integer(edit run.x, affine, mode, edit run.tape),
     )
+    expect_alike(
+      start,
+      (edit run) => overflows(edit run.x, affine, mode, edit run.tape),
+      (edit run) => rounding.overflows(edit run.x, affine, mode, edit run.tape),
+    )
   }
 }

@@ -32,6 +32,15 @@ pub spec fn surely_rounds_to(x: Digits, affine: Affine, integer: Int, mode: Roun
   }
 }
 
+// Whether every continuation, once it's scaled, rounds to something that isn't an Int.
+pub spec fn surely_overflows(x: Digits, affine: Affine, mode: Round) -> Bool {
+  every value: Fraction {
+    every integer in Int.min_value()..=Int.max_value() {
+      if x.may_be(value) { not affine.at(value).rounds_to(integer, mode) }
+    }
+  }
+}
+
 // The digits of a decimal that has this many places, read as an integer. So "-0.50" gives -50.
 pub spec fn without_point(text: [u8], places: Int) -> Int? {
   if places == 0 { return parsed_int(text) }
@@ -132,6 +141,31 @@ pub fn to_integer(edit x: Digits, affine: Affine, mode: Round, edit tape: Tape) 
         mode,
       )
       return rounded
+    }
+
+    x.extend_to(edit tape, x.count() + 1)
+  }
+}
+
+// Whether the rounded number is too large for an Int. It only draws the digits that settle that.
+pub fn overflows(edit x: Digits, affine: Affine, mode: Round, edit tape: Tape) -> Bool
+    fails OutOfBits {
+  claim x.drew(old x, tape, old tape)
+  claim if succeeds and result { surely_overflows(x, affine, mode) }
+
+  loop {
+    (low, high) = ends(affine.interval(x))
+    (least, most) = (low.to_integer(mode), high.to_integer(mode))
+    if least.to_int() is not none and most.to_int() is not none { return false }
+    if not least.is_at_most(Wide(Int.max_value())) or not Wide(Int.min_value()).is_at_most(most) {
+      proof halves_settle_overflow(
+        x,
+        affine,
+        signed_halves(low.is_negative, low.units(-1).value()),
+        signed_halves(high.is_negative, high.units(-1).value()),
+        mode,
+      )
+      return true
     }
 
     x.extend_to(edit tape, x.count() + 1)

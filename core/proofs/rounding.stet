@@ -70,6 +70,35 @@ pub proof fn halves_settle_integer(
   }
 }
 
+proof fn halves_bound_value(value: Fraction, first: Int, last: Int, integer: Int, mode: Round) {
+  require multiple(first, -1).is_less(value), value.is_less(multiple(last + 1, -1))
+  require value.rounds_to(integer, mode)
+  claim rounded_signed(first, mode) <= integer <= rounded_signed(last, mode)
+}
+
+// If an interval's first half rounds above the Ints, or its last below them, then so does all of
+// it.
+proof fn halves_settle_overflow(x: Digits, affine: Affine, first: Int, last: Int, mode: Round) {
+  require multiple(first, -1).is_at_most(affine.lower(x)),
+    affine.upper(x).is_at_most(multiple(last + 1, -1))
+  require rounded_signed(first, mode) > Int.max_value()
+    or rounded_signed(last, mode) < Int.min_value()
+  claim surely_overflows(x, affine, mode)
+
+  prove every value: Fraction {
+    every integer in Int.min_value()..=Int.max_value() {
+      if x.may_be(value) { not affine.at(value).rounds_to(integer, mode) }
+    }
+  } by {
+    scale.lies_between(affine, x, value)
+    fraction.order_is_transitive(multiple(first, -1), affine.lower(x), affine.at(value))
+    fraction.order_is_transitive(affine.at(value), affine.upper(x), multiple(last + 1, -1))
+    if affine.at(value).rounds_to(integer, mode) {
+      halves_bound_value(affine.at(value), first, last, integer, mode)
+    }
+  }
+}
+
 proof fn powers_agree(base: Int, exponent: Int) {
   claim big.power(base, exponent) == base.power(exponent)
 
