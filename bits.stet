@@ -67,7 +67,8 @@ pub fn Bits.feed(edit self, bytes: [u8]) {
   claim @supplied() == (old self).supplied() + bits_in(bytes) and @taken() == (old self).taken()
   claim identical(@unfinished, old @unfinished)
 
-  @dropped += @tape.drop_used()
+  // Dropping moves the unused bytes, so it waits until that costs no more than it frees.
+  if @tape.position >= @tape.remaining() { @dropped += @tape.drop_used() }
   @tape.append(bytes)
 }
 

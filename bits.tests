@@ -16,6 +16,16 @@ test "a generator's bytes are all used, in order, and then dropped" {
   }
 }
 
+test "a supply that's topped up gives its bytes in order, and holds at most twice what's unused" {
+  bytes = random.new(1).bytes(1100)
+  var bits = bits_of(bytes[..100])
+  for i in 0..1000 {
+    expect bits.run((edit tape) => tape.read(8)) == bytes[i]
+    bits.feed([bytes[100 + i]])
+    expect bits.tape.bytes.size <= 200 and bits.used() == 8 * (i + 1)
+  }
+}
+
 data Unplugged {}
 data Device { calls: Int = 0 }
 
