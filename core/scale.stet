@@ -71,7 +71,8 @@ fn Scale.reduced(factor: Wide, offset: Wide, denominator: Wide) -> Scale {
   claim result.factor().top * denominator.value() == factor.value() * result.factor().bottom
   claim result.offset().top * denominator.value() == offset.value() * result.offset().bottom
 
-  common = factor.gcd(offset).gcd(denominator)
+  // The denominator goes first, since its odd part is usually short, which makes both gcds quick.
+  common = denominator.gcd(factor).gcd(offset)
   lowest = denominator.exact_div(common)
   shift = lowest.to_big().magnitude.trailing_zeros() else panic("a denominator is never zero")
   affine = Affine {

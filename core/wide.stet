@@ -177,7 +177,13 @@ pub fn Wide.exact_div(self, factor: Wide) -> Wide {
 
 // The greatest common divisor, which is never negative. Unlike the others, it always uses the heap.
 pub fn Wide.gcd(self, other: Wide) -> Wide {
-  Wide.from_big(@to_big().magnitude.gcd(other.to_big().magnitude).to_integer())
+  (a, b) = (@to_big().magnitude, other.to_big().magnitude)
+  a_twos = a.trailing_zeros() else return other.abs()
+  b_twos = b.trailing_zeros() else return @abs()
+
+  // big's gcd takes quadratic time if both are long. A long denominator is mostly a power of two.
+  odd = a.shr(a_twos).gcd(b.shr(b_twos))
+  Wide.from_big(odd.shl(min(a_twos, b_twos)).to_integer())
 }
 
 // The rare cases have their own functions, so that the usual ones are short enough to inline.

@@ -32,6 +32,7 @@ test "operations on two numbers agree with big integers" {
       expect a.add(b) == Wide.from_big(m.add(n))
       expect a.mul(b) == Wide.from_big(m.mul(n))
       expect a.is_at_most(b) == (m.compare(n) <= 0)
+      expect a.gcd(b).to_big() == m.magnitude.gcd(n.magnitude).to_integer()
       if n.sign() > 0 { expect a.floor_div(b).to_big() == m.div_rounded(n, :floor) }
     }
   }
