@@ -188,9 +188,9 @@ pub fn to_decimal(
     }
   }
 
-  // Each place takes over 3 bits. They're drawn first, so that a request that's far too large runs
-  // out of bits before its power of ten is worked out.
-  x.extend_to(edit tape, affine.width_exponent() - 1 + 3 * places)
+  // All but the last few digits are drawn first. Otherwise the power of ten would be worked out
+  // again after each refill, and even for a request that's far too large.
+  x.extend_to(edit tape, affine.width_exponent() - 1 + bits_for_places(places))
 
   unit = power_of_ten(places)
   in_units = Affine { ..affine, factor: affine.factor.mul(unit), offset: affine.offset.mul(unit) }
@@ -210,6 +210,12 @@ fn with_point(rounded: Wide, places: Size) -> Text {
   point = all.size - places
   proof padding_reads_back(rounded.value(), places + 1)
   if places == 0 { "{sign}{all}" } else { "{sign}{all[..point]}.{all[point..]}" }
+}
+
+// places · log2(10), rounded down so that no spare digit is drawn.
+fn bits_for_places(places: Size) -> Int {
+  places.mul_div(3_321_928_094_887_362_347, 1_000_000_000_000_000_000, :floor)
+    else panic("it's under four times a Size")
 }
 
 fn power_of_ten(exponent: Size) -> Wide {

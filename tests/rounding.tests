@@ -65,6 +65,14 @@ test "a scaled sample rounds to a decimal as soon as every continuation agrees" 
   }
 }
 
+test "so does a decimal with hundreds of places" (seed: Int) {
+  var rng = random.new(seed)
+  var x = any_sample(edit rng), bits = any_bits(edit rng)
+  (before, places, mode) = ("{x}", rng.below(700), Round.all[rng.below(7)])
+  units = units_in(x.to_decimal(edit bits, places, mode), places)
+  expect_just_settled(units, Line {}, before, "{x}", value => plain_units(value, places, mode))
+}
+
 // TooLarge is an answer too. Its two sides are told apart, since all the Ints lie between them.
 type IntAnswer = fits(Int) | too_low | too_high
 
