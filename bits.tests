@@ -68,3 +68,18 @@ test "draws from a generator are those from its bytes, across refills" {
     expect bits.used() == whole.used()
   }
 }
+
+data SystemRandom {}
+
+// `Random.bytes` panics if it's asked for over a megabyte.
+SystemRandom is Source {
+  fn next_bytes(edit self, wanted: Size) -> List<u8> { Random.bytes(wanted) }
+}
+
+test "the system's generator can be asked for what's wanted, however many digits are" {
+  set_time_limit(120s)
+  var bits = bits_from(SystemRandom {})
+  var x = normal(edit bits)
+  x.refine(edit bits, 17_000_000)
+  expect x.digit_count() == 17_000_000
+}
