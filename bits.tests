@@ -83,3 +83,21 @@ test "the system's generator can be asked for what's wanted, however many digits
   x.refine(edit bits, 17_000_000)
   expect x.digit_count() == 17_000_000
 }
+
+type ManyDigits = Int where 0 <= it <= 200_000
+
+test "however many digits a call needs, it reads under one refill ahead" (
+  seed: Int,
+  count: ManyDigits,
+) {
+  var bits = bits_from(random.new(seed))
+  var x = normal(edit bits).scaled(Scale(Ratio(1, 3)))
+  match each(0..4) {
+    0 => x.sample.refine(edit bits, count)
+    1 => _ = x.sample.digit(edit bits, count)
+    2 => _ = x.sample.to_decimal(edit bits, count / 3)
+    else => _ = x.to_decimal(edit bits, count / 3)
+  }
+
+  expect bits.tape.remaining() < 8 * min_refill_bytes
+}
