@@ -81,7 +81,7 @@ pub fn Bits.used(self) -> Int {
 inline fn Bits.run<S: Source + Owned, R>(edit self, step: fn(edit Tape) -> R fails OutOfBits) -> R {
   loop {
     return step(edit @tape) catch _ {
-      @refill(held: @tape.remaining())
+      @refill(min_refill_bytes)
       continue
     }
   }
@@ -132,7 +132,9 @@ fn Bits.finish_sample(edit self, curve: Curve) -> Digits {
     digits = joined.all_or_nothing((edit tape) => curve.draw(edit tape)) catch _ {
       @unfinished[Int(curve)] = joined
       @tape.skip(@tape.remaining())
-      @refill(held: @unfinished[Int(curve)].remaining())
+
+      // Unlike other calls, a draw starts over. Doubling its bits keeps that from happening often.
+      @refill(max(min_refill_bytes, @unfinished[Int(curve)].remaining() / 8))
       continue
     }
 
@@ -142,7 +144,7 @@ fn Bits.finish_sample(edit self, curve: Curve) -> Digits {
   }
 }
 
-fn Bits.refill(edit self, held: Size) {
+fn Bits.refill(edit self, wanted: Size) {
   claim @taken() == (old self).taken()
   claim if succeeds {
     (old self).supplied().is_prefix_of(@supplied())
@@ -150,8 +152,7 @@ fn Bits.refill(edit self, held: Size) {
     @supplied() == (old self).supplied()
   }
 
-  // Doubling what's held keeps a very long draw from being repeated many times.
-  bytes = @source.next_bytes(max(min_refill_bytes, held / 8))
+  bytes = @source.next_bytes(wanted)
   if bytes.is_empty() { fail OutOfBits {} }
   @feed(bytes)
 
