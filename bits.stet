@@ -37,8 +37,13 @@ pub unique type Bits<S: Source + Owned> {
   dropped: Int = 0,
   // For each curve, the bits that its last draw took if that ran out.
   unfinished: [Tape; 2] = [Tape.new([]), Tape.new([])],
+  // The bits of the bytes that `bits_of` and `feed` were given.
+  given: ProofOnly<List<u8>> = proof_only([]),
 }
   claim @dropped == @tape.dropped.size
+
+  // No other code makes up a bit, by any route.
+  claim @tape.supplied() == @given
 
 // Every bit that it has ever been given, in order.
 spec fn Bits.supplied(self) -> [u8] { @tape.supplied() }
@@ -48,18 +53,23 @@ spec fn Bits.taken(self) -> Int { @tape.taken() }
 
 spec fn Bits.left(self) -> Int { @supplied().size - @taken() }
 
+// Whether no call has taken a bit, and no draw has any to start with.
+spec fn Bits.is_unused(self) -> Bool {
+  @taken() == 0 and every kept in @unfinished { kept.remaining() == 0 }
+}
+
 // Takes bits from a source, which is read a few thousand bytes ahead.
 pub fn bits_from<S: Source + Owned>(take source: S) -> Bits<S> {
-  claim result.supplied() == [] and result.taken() == 0
+  claim result.supplied() == [] and result.is_unused()
 
   Bits { source, tape: Tape.new([]) }
 }
 
 // Takes bits from these bytes and no others, starting at the highest bit of the first.
 pub fn bits_of(take bytes: List<u8>) -> Bits<NoSource> {
-  claim result.supplied() == bits_in(bytes) and result.taken() == 0
+  claim result.supplied() == bits_in(bytes) and result.is_unused()
 
-  Bits { source: NoSource {}, tape: Tape.new(bytes) }
+  Bits { source: NoSource {}, given: proof_only(bits_in(bytes)), tape: Tape.new(bytes) }
 }
 
 // Adds bytes, to be used after those that are already held.
@@ -70,6 +80,7 @@ pub fn Bits.feed(edit self, bytes: [u8]) {
   // Dropping moves the unused bytes, so it waits until that costs no more than it frees.
   if @tape.position >= @tape.remaining() { @dropped += @tape.drop_used() }
   @tape.append(bytes)
+  @given = proof_only(@given + bits_in(bytes))
 }
 
 // How many bits have been used so far. Those of a draw that ran out count once it's finished.
@@ -158,4 +169,11 @@ fn Bits.refill(edit self, wanted: Size) {
 
   // It adds just what the source gave. This is a step, since a claim can't name a trait's member.
   prove @supplied() == (old self).supplied() + bits_in(bytes)
+}
+
+// This is only here for its claim: once fixed bytes have run out, nothing takes their place.
+fn refill_without_a_source(edit bits: Bits<NoSource>, wanted: Size) {
+  claim fails and bits.supplied() == (old bits).supplied()
+
+  bits.refill(wanted)
 }
