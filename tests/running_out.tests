@@ -1,28 +1,32 @@
 import random
-import ../exactrandom { Bits, NoSource, Ratio, Scale, Scaled, bits_of, exponential, normal }
+import ../exactrandom {
+  Bits, Ratio, Scale, Scaled, Source, bits_from, bits_of, exponential, normal,
+}
 
 type Call =
   | exponential
   | normal
   | swap
+  | refine(u8)
   | digit(u8)
   | above(i8)
   | less
   | int(Round)
   | decimal(u8)
   | float(Round)
+  | f32(Round)
 
 // Each call is made on a Scaled, or on the Sample inside it.
 data Step { call: Call, is_scaled: Bool }
 
-type Session { bits: Bits<NoSource>, x: Scaled, y: Scaled }
+type Session<S: Source + Owned> { bits: Bits<S>, x: Scaled, y: Scaled }
 
 fn scale() -> Scale { Scale(Ratio(-7, 3), offset: Ratio(1, 10)) }
 
-fn Session.new(take bytes: List<u8>) -> Session {
+fn Session.new(take bits: Bits<S>) -> Session<S> {
   var first = bits_of([0b01_01_0000])
   x = exponential(edit first).scaled(scale())
-  Session { bits: bits_of(bytes), x, y: exponential(edit first).scaled(scale()) }
+  Session { bits, x, y: exponential(edit first).scaled(scale()) }
 }
 
 fn Session.answer(edit self, step: Step) -> Text {
@@ -30,6 +34,7 @@ fn Session.answer(edit self, step: Step) -> Text {
     (:exponential, _) => @x.sample = exponential(edit @bits)
     (:normal, _) => @x.sample = normal(edit @bits)
     (:swap, _) => swap(edit @x, edit @y)
+    (:refine(count), _) => @x.sample.refine(edit @bits, count)
     (:digit(index), _) => return "{@x.sample.digit(edit @bits, index)}"
     (:above(n), false) => return "{@x.sample.is_above(edit @bits, Ratio(n, 99))}"
     (:above(n), true) => return "{@x.is_above(edit @bits, Ratio(n, 99))}"
@@ -41,6 +46,8 @@ fn Session.answer(edit self, step: Step) -> Text {
     (:decimal(places), true) => return @x.to_decimal(edit @bits, places)
     (:float(mode), false) => return "{@x.sample.to_float(edit @bits, mode)}"
     (:float(mode), true) => return "{@x.to_float(edit @bits, mode)}"
+    (:f32(mode), false) => return "{@x.sample.to_f32(edit @bits, mode)}"
+    (:f32(mode), true) => return "{@x.to_f32(edit @bits, mode)}"
   }
 
   "{@x.sample}"
@@ -51,7 +58,7 @@ test "bits that come a byte at a time, after each failure, give the same answers
   steps: List<Step>,
 ) {
   bytes = random.new(seed).bytes(300 * steps.size)
-  var supplied = Session(bytes), starved = Session([]), fed = 0
+  var supplied = Session(bits_of(bytes)), starved = Session(bits_of([])), fed = 0
   for step in steps {
     expected = supplied.answer(step)
     loop {
@@ -70,5 +77,23 @@ test "bits that come a byte at a time, after each failure, give the same answers
 
     // It ran out only when it needed a bit that it didn't have.
     expect fed == supplied.bits.used().ceil_div(8)
+  }
+}
+
+data Trickle { bytes: List<u8> }
+
+Trickle is Source {
+  fn next_bytes(edit self, _wanted: Size) -> List<u8> { [@bytes.remove(0)] }
+}
+
+test "every call goes back to its source for as long as it needs bits" (
+  seed: Int,
+  steps: List<Step>,
+) {
+  bytes = random.new(seed).bytes(300 * steps.size)
+  var supplied = Session(bits_of(bytes)), refilled = Session(bits_from(Trickle { bytes }))
+  for step in steps {
+    expect refilled.answer(step) == supplied.answer(step)
+    expect refilled.bits.used() == supplied.bits.used()
   }
 }
