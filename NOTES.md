@@ -8,6 +8,12 @@
   bits that nothing has looked at, and the repeat goes on with the bits that they leave. Finishing
   the draw first would give the same answers as if it had never run out, but would make those calls
   fail until it was finished.
+- **Does drawing millions of digits one at a time have to be quick?** We say no. It takes quadratic
+  time, 5 seconds for 1.2 million, and `refine` gives the same digits at once. Saying yes would need
+  a second way to store long samples, with its own proofs.
+- **Should `bits_from` accept a generator that the caller can copy?** We say yes, so two calls with
+  one `random.Rng` give the same samples, with no error. Taking a seed instead would make that harder
+  to do by accident, but would change the interface.
 
 ## Rules that must always hold
 1. My samples follow the exponential or the normal distribution exactly, however far out the tail.
@@ -22,8 +28,9 @@
 7. A sample usually takes two words, and nothing on the heap.
 
 ## Other rules
-- Each byte is used from its highest bit down. A `Source` is read a few thousand bytes ahead, and
-  `used()` counts only the bits that calls have consumed.
+- Each byte is used from its highest bit down. A `Source` is asked for 4,096 bytes at a time, once
+  those that are held aren't enough. Only a draw that has already taken more than that asks for
+  more. `used()` counts only the bits that calls have consumed.
 - A draw that runs out keeps every bit that was left, and the next draw of the same curve from that
   `Bits` starts with them. No other call gets them, and `used()` counts them once that draw is
   finished. Any other call that runs out keeps the digits that it had drawn.
@@ -31,4 +38,5 @@
   factor is allowed.
 - Floats underflow and overflow as IEEE 754 says: to a signed zero, and to an infinity or, toward
   zero, the largest float. A decimal that rounds to zero has no sign.
-- `to_int` on a scaled sample fails with `TooLarge` if the rounded number doesn't fit in an Int.
+- `to_int` on a scaled sample fails with `TooLarge` as soon as it's certain that the rounded number
+  doesn't fit in an Int.

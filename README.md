@@ -43,7 +43,7 @@ A `Scaled` has the same methods, except for the last two rows, which are on its 
 
 Thresholds and scales are exact, and of any size: `Ratio(1, 3)`, `Ratio.from_float(x)`, `Ratio.from_big(top, bottom)`, `Scale(factor, offset)`, `Scale.from_floats(factor, offset)` and `first.then(second)`.
 
-A `Sample` takes two words, and only uses the heap beyond 56 significant bits or 127 digits. A `Scaled` adds a word for its scale. Neither can be copied, since the copies would go on to get different digits.
+A `Sample` takes two words, and only uses the heap beyond 56 significant bits or 127 digits. A `Scaled` adds a word for its scale, and rounding one to an F64 can pass that limit: about one time in eight for a factor of 100/3. Neither can be copied, since the copies would go on to get different digits.
 
 ## Random bits
 The samples are as good as your bits. `bits_from(random.new(seed))` is repeatable, but a seeded generator can't produce every string. `bits_of(bytes)` uses just those bytes. For a device, a file or the system's generator, write a `Source`:
@@ -65,6 +65,8 @@ fn main() {
 }
 ```
 
+**Make one `Bits` for each generator.** `bits_from(rng)` copies a generator that you go on using, so a second `bits_from(rng)` gives the same samples again. Pass one `Bits` around, or give each its own `random.stream(seed, n)`.
+
 **After `OutOfBits`, call `bits.feed(more_bytes)` and repeat the same call.** You get the answer that you'd have had with all the bytes from the start. Don't start again on a new `Bits`: large samples take more bits, so giving up on unfinished draws thins the tails.
 
 You can make other calls before you repeat it, and they bias nothing. An unfinished draw keeps its bits for the next draw of that curve, so other calls only get bits that nothing has looked at. The repeat goes on with the bits that they leave, so its answer may differ, but it's just as exact.
@@ -80,16 +82,16 @@ bench/main.stet measured these on one core of an AMD EPYC, including the generat
 | Draw and round to an F64 | 22 ns, 60 bits | 85 ns, 82 bits |
 | Draw, scale and round to an F64 | 155 ns, 61 bits | 155 ns, 77 bits |
 
-`refine` draws a billion digits in under a second. Drawing n digits one at a time, as a comparison does while it's tied, takes time in proportion to n²: a third of a second for 300,000.
+`refine` draws a billion digits in under a second. Drawing n digits one at a time, as a comparison does while it's tied, takes time in proportion to n²: a third of a second for 300,000. So to read many with `digit`, call `refine` first. A draw starts over each time that it runs out, so one that's rigged to be very long, and is fed a byte at a time, is quadratic too.
 
 ## What's proved
 These are claims on the calls that you make, so they cover the word-sized fast paths as well as the general code. They're about calls that return or fail, and don't rule out a panic or an endless run. They assume what's proved of Stet's `big` and std, and are proved with `random.Rng` or a stand-in as the `Source`. A *continuation* is any fraction that has the sample's sign and begins with its digits.
 
 - **Digits stay, and new ones are your bits.** Each call on a sample keeps its sign, its integer part and its digits, even if it fails. Each bit that it takes becomes the sample's next digit, in order, or in `is_less_than` the next digit of one of the two. It adds no other digits. `refine` and `digit` fail only if too few bits are left.
-- **No bit is lost or given to two calls.** `bits_of`, `feed` and a refill add just the bytes that they're given, after those that are held. Calls take bits from the front, and can add them only by a refill.
+- **No bit is made up, lost or given to two calls.** `bits_of`, `feed` and a refill add just the bytes that they're given, after those that are held. Nothing else adds a bit, and a refill adds none to `bits_of`'s. Calls take bits from the front.
 - **A draw that runs out keeps its bits to itself.** It keeps all that were left, and no other call takes or changes them. The next draw of that curve returns what the sampler makes of those bits, followed by the ones that it takes.
 - **Every continuation agrees with a comparison.** That's `is_above` and `is_less_than`, on a `Sample` or a `Scaled`. One fails only if every bit is taken and the intervals still overlap.
-- **Every continuation rounds to the answer.** That's `to_int`, `to_decimal`, `to_float` and `to_f32`, in every mode, and includes the decimal's text, subnormals, signed zeros and overflow. No other integer or float would meet the claim, and `TooLarge` means that the right integer doesn't fit.
+- **Every continuation rounds to the answer.** That's `to_int`, `to_decimal`, `to_float` and `to_f32`, in every mode, and includes the decimal's text, subnormals, signed zeros and overflow. No other integer or float would meet the claim, and `TooLarge` means that no continuation rounds to an Int.
 - **An answer is never contradicted later,** since more digits only rule continuations out. `bounds`, `digit`, `is_negative` and `integer_part` are right about the digits too.
 - **The answer is about the numbers that you gave.** A `Ratio` or a `Scale` has exactly the value of its integers, floats or ratios, and is refused only for a zero denominator, a zero factor, an infinity or a NaN. `scaled` and `then` apply scales in your order.
 
@@ -103,8 +105,9 @@ Each of these panics if it's broken.
 
 ## What's only tested
 - **The distributions.** Nothing is proved of what the sampler makes of its bits. The trials' chances are bracketed by trying every string of 32 bits. The samplers are compared bit for bit with a plain version, their tables with their steps, and a million draws with each curve. Rigged bits reach the far tails.
-- **That a draw or a rounding comes at all.** Their claims would let them run out of bits every time.
-- **That a comparison or a rounding draws no digit more than it needs.** Big-integer arithmetic confirms that one fewer wouldn't have done.
+- **That a draw or a rounding comes at all.** Their claims would let them run out of bits every time, and would let any call fail without asking its `Source` for more.
+- **That a comparison or a rounding draws no digit more than it needs.** Big-integer arithmetic confirms that one fewer wouldn't have done, even for a `TooLarge`.
 - **That running out and repeating a call changes no answer,** and that the calls in between get fair bits. That's tried on every pair of bytes, and against a plain model of mixed calls.
-- That ratios are in their lowest terms, what `used()` counts, and how samples and ratios print.
-- That a sample takes two words, even once it's rounded to a float.
+- That ratios are in their lowest terms, what `used()` counts, how samples and ratios print, and a decimal's leading zeros and unsigned zero.
+- That an unscaled sample takes two words, even once it's rounded to a float.
+- How far ahead a `Source` is read, and that calls stay quick on millions of digits or bytes.

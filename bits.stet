@@ -58,7 +58,8 @@ spec fn Bits.is_unused(self) -> Bool {
   @taken() == 0 and every kept in @unfinished { kept.remaining() == 0 }
 }
 
-// Takes bits from a source, which is read a few thousand bytes ahead.
+// Takes bits from a source, which is read a few thousand bytes ahead. A generator that the caller
+// goes on using is copied, and would give the same bits again.
 pub fn bits_from<S: Source + Owned>(take source: S) -> Bits<S> {
   claim result.supplied() == [] and result.is_unused()
 
