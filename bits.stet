@@ -42,7 +42,7 @@ pub unique type Bits<S: Source + Owned> {
 }
   claim @dropped == @tape.dropped.size
 
-  // No other code makes up a bit, by any route.
+  // No other code adds a bit to the tape, so none is made up.
   claim @tape.supplied() == @given
 
 // Every bit that it has ever been given, in order.
