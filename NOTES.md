@@ -1,19 +1,7 @@
 # Notes
 
 ## Open questions
-- **Is an endless run of 0s, or of 1s, a "possible continuation"?** We say no, as Karney does, since
-  it has probability zero. So a sample lies strictly between its bounds, 0.1… is above one half,
-  and no comparison or rounding ever ties. Saying yes would cost each call some more digits.
-- **May other calls come between a draw that ran out and its repeat?** We say yes. They get the next
-  bits that nothing has looked at, and the repeat goes on with the bits that they leave. Finishing
-  the draw first would give the same answers as if it had never run out, but would make those calls
-  fail until it was finished.
-- **Does drawing millions of digits one at a time have to be quick?** We say no. It takes quadratic
-  time, 5 seconds for 1.2 million, and `refine` gives the same digits at once. Saying yes would need
-  a second way to store long samples, with its own proofs.
-- **Should `bits_from` accept a generator that the caller can copy?** We say yes, so two calls with
-  one `random.Rng` give the same samples, with no error. Taking a seed instead would make that harder
-  to do by accident, but would change the interface.
+None.
 
 ## Rules that must always hold
 1. My samples follow the exponential or the normal distribution exactly, however far out the tail.
@@ -25,15 +13,35 @@
    had if they'd been there from the start. A call in between takes some of those bits, but biases
    neither answer.
 6. A comparison or a rounding draws digits only while its answer is still open.
-7. A sample usually takes two words, and nothing on the heap.
+7. A sample usually takes two words, and nothing on the heap. So does one from an everyday range.
+8. Every continuation of a sample drawn from a range lies inside that range, and so do its bounds
+   as soon as it's returned.
+9. Within a range, samples follow the curve exactly, right up to each limit and however far out.
+10. Running out never biases a sample, whatever other ranges I draw from before I repeat the call.
+11. Whatever the range, a draw takes under 300 random bits on average.
 
 ## Other rules
+- An endless run of 0s, or of 1s, isn't a continuation. So a sample lies strictly between its
+  bounds, 0.1… is above one half, and no comparison or rounding ever ties.
+- Other calls may come between a draw that ran out and its repeat. They get the next bits that
+  nothing has looked at, and the repeat goes on with the bits that they leave.
+- Drawing millions of digits one at a time needn't be quick. `refine` gives the same digits at once.
+- `bits_from` accepts a generator that the caller can copy, and README.md warns that two calls with
+  one `random.Rng` give the same samples.
 - Each byte is used from its highest bit down. A `Source` is asked for 4,096 bytes at a time, once
   those that are held aren't enough. Only a draw that has already taken more than that asks for
   more. `used()` counts only the bits that calls have consumed.
-- A draw that runs out keeps every bit that was left, and the next draw of the same curve from that
-  `Bits` starts with them. No other call gets them, and `used()` counts them once that draw is
-  finished. Any other call that runs out keeps the digits that it had drawn.
+- A draw that runs out keeps every bit that was left, and the next of the same draw from that `Bits`
+  starts with them. No other call gets them, and `used()` counts them once that draw is finished.
+  Any number of draws may be unfinished. Any other call that runs out keeps the digits that it had
+  drawn.
+- Two plain draws are the same if their curves are. Two from ranges are the same if their curves,
+  scales and limits have the same values, and no scale counts as a factor of 1 with no offset. It
+  isn't enough that they cover the same numbers, as an exponential above -5 and one above 0 do.
+- A range with neither limit gives the whole curve. It's still not the same draw as a plain one.
+- A range is refused before any bit is taken, for the first of these that applies: its lower limit
+  isn't below its upper, the curve has no chance of it, or all of it is more than 10^12 from zero in
+  the curve's own units. So an exponential below -10^13 has no chance, and isn't called too far.
 - A zero denominator, a scale factor of zero, an infinity and a NaN fail with `BadNumber`. A negative
   factor is allowed.
 - Floats underflow and overflow as IEEE 754 says: to a signed zero, and to an infinity or, toward
