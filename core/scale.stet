@@ -108,7 +108,7 @@ pub const unscaled = Affine { factor: Wide(1), offset: Wide(0), divisor: Wide(1)
 
 pub fn affine_of(scale: Scale) -> read Affine { scale.shared.value }
 
-fn Affine.denominator(self) -> Wide { @divisor.shl(@shift) }
+pub fn Affine.denominator(self) -> Wide { @divisor.shl(@shift) }
 
 // With n digits drawn, a scaled number's interval is at least 2^(result - n) wide.
 pub inline fn Affine.width_exponent(self) -> Int {

@@ -1,0 +1,24 @@
+// Exact fractions for the ends of a range. Unlike a Ratio, one isn't put in its lowest terms, which
+// would take longer than the draw that it's for.
+
+import ./fraction { Fraction }
+import ./ratio { Ratio }
+import ./wide { Wide }
+
+pub data Limit { top: Wide, bottom: Wide } where not bottom.is_negative() and not bottom.is_zero()
+
+pub spec fn Limit.exact(self) -> Fraction {
+  Fraction { top: @top.value(), bottom: @bottom.value() }
+}
+
+pub fn Limit.new(integer: Int) -> Limit { Limit { top: Wide(integer), bottom: Wide(1) } }
+
+pub fn Limit.of(ratio: Ratio) -> Limit { Limit { top: ratio.top, bottom: ratio.bottom } }
+
+pub fn Limit.negated(self) -> Limit { Limit { top: @top.negated(), bottom: @bottom } }
+
+pub fn Limit.is_less(self, other: Limit) -> Bool {
+  claim result == @exact().is_less(other.exact())
+
+  not other.top.mul(@bottom).is_at_most(@top.mul(other.bottom))
+}
