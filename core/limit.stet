@@ -22,3 +22,13 @@ pub fn Limit.is_less(self, other: Limit) -> Bool {
 
   not other.top.mul(@bottom).is_at_most(@top.mul(other.bottom))
 }
+
+pub fn Limit.minus(self, other: Limit) -> Limit {
+  Limit {
+    top: @top.mul(other.bottom).add(other.top.mul(@bottom).negated()),
+    bottom: @bottom.mul(other.bottom),
+  }
+}
+
+// How many whole units of 2^-count it has.
+pub fn Limit.units(self, count: Size) -> Wide { @top.shl(count).floor_div(@bottom) }
