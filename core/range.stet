@@ -1,9 +1,12 @@
 // The part of a curve that a caller asks to draw from.
 
+import ./digits { Digits }
 import ./draw { Curve }
 import ./limit { Limit }
+import ./proposal { Proposal }
 import ./ratio { Ratio }
 import ./scale { Affine }
+import ./tape as tapes { OutOfBits, Tape }
 
 pub type BadRange = out_of_order | no_chance | too_far
 
@@ -33,6 +36,47 @@ pub fn Range.refusal(self) -> BadRange? {
   reach = @reach()
   if reach.far is some(far) and not Limit(0).is_less(far) { return :no_chance }
   if Limit(max_distance).is_less(reach.near) { :too_far } else { none }
+}
+
+// Draws from a range that isn't refused. The candidates follow the curve over a little more than
+// the range, so those that land inside follow it right up to each limit.
+pub fn Range.draw(self, edit tape: Tape) -> Digits fails OutOfBits {
+  claim tape.position >= old tape.position
+
+  reach = @reach()
+  proposal = Proposal(@curve, reach.near, reach.far)
+  loop {
+    magnitude = proposal.attempt(edit tape) else continue
+    is_negative = match reach.signs {
+      :positive => false
+      :negative => true
+      :both => tape.read(1) == 1
+    }
+
+    var x = magnitude.with_sign(is_negative)
+    if @lands_inside(edit x, edit tape) { return x }
+  }
+}
+
+// Draws digits until x's bounds are within the range, or are beyond one of its limits.
+fn Range.lands_inside(self, edit x: Digits, edit tape: Tape) -> Bool fails OutOfBits {
+  claim tape.position >= old tape.position
+
+  (lower, upper) = (@lower.map(ratio => Limit.of(ratio)), @upper.map(ratio => Limit.of(ratio)))
+  loop {
+    interval = @affine.interval(x)
+    bottom = interval.divisor.shl(interval.shift)
+    (low, high) = (Limit { top: interval.low, bottom }, Limit { top: interval.high, bottom })
+    if lower is some(limit) and low.is_less(limit) {
+      if not limit.is_less(high) { return false }
+    } else if upper is some(limit) and limit.is_less(high) {
+      if not low.is_less(limit) { return false }
+    } else {
+      return true
+    }
+
+    x.extend_to(edit tape, x.count() + 1)
+  }
 }
 
 type Signs = positive | negative | both
