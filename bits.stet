@@ -35,8 +35,7 @@ pub unique type Bits<S: Source + Owned> {
   source: S,
   tape: Tape,
   dropped: Int = 0,
-  // For each curve, the bits that its last draw took if that ran out.
-  unfinished: [Tape; 2] = [Tape.new([]), Tape.new([])],
+  unfinished: Unfinished = Unfinished(),
   // The bits of the bytes that `bits_of` and `feed` were given.
   given: ProofOnly<List<u8>> = proof_only([]),
 }
@@ -55,7 +54,7 @@ spec fn Bits.left(self) -> Int { @supplied().size - @taken() }
 
 // Whether no call has taken a bit, and no draw has any to start with.
 spec fn Bits.is_unused(self) -> Bool {
-  @taken() == 0 and every kept in @unfinished { kept.remaining() == 0 }
+  @taken() == 0 and every draw: Draw { @unfinished.kept_by(draw) == [] }
 }
 
 // Takes bits from a source, which is read a few thousand bytes ahead. A generator that the caller
@@ -85,9 +84,7 @@ pub fn Bits.feed(edit self, bytes: [u8]) {
 }
 
 // How many bits have been used so far. Those of a draw that ran out count once it's finished.
-pub fn Bits.used(self) -> Int {
-  @dropped + @tape.position - @unfinished[0].remaining() - @unfinished[1].remaining()
-}
+pub fn Bits.used(self) -> Int { @dropped + @tape.position - @unfinished.total }
 
 // Runs a step, and repeats it with more bits each time that it runs out, while the source has any.
 inline fn Bits.run<S: Source + Owned, R>(edit self, step: fn(edit Tape) -> R fails OutOfBits) -> R {
@@ -99,58 +96,58 @@ inline fn Bits.run<S: Source + Owned, R>(edit self, step: fn(edit Tape) -> R fai
   }
 }
 
-// The bits that a draw of this curve has had since the supply was `start`: those that it was
-// keeping, and then those that were taken.
-spec fn Bits.dealt_to<S: Source + Owned>(self, curve: Curve, start: Bits<S>) -> [u8] {
+// The bits that a draw has had since the supply was `start`: those that it was keeping, and then
+// those that were taken.
+spec fn Bits.dealt_to<S: Source + Owned>(self, draw: Draw, start: Bits<S>) -> [u8] {
   require @tape.follows(start.tape)
 
-  start.unfinished[Int(curve)].unread() + @tape.taken_since(start.tape)
+  start.unfinished.kept_by(draw) + @tape.taken_since(start.tape)
 }
 
-// Whether a draw has all the bits that it was dealt, and has left the other curve's alone.
-spec fn Bits.is_keeping<S: Source + Owned>(self, curve: Curve, start: Bits<S>) -> Bool {
+// Whether a draw has all the bits that it was dealt, and has left every other draw's alone.
+spec fn Bits.is_keeping<S: Source + Owned>(self, draw: Draw, start: Bits<S>) -> Bool {
   @tape.follows(start.tape)
-    and @unfinished[Int(curve)].unread() == @dealt_to(curve, start)
-    and identical(@unfinished[1 - Int(curve)], start.unfinished[1 - Int(curve)])
+    and @unfinished.kept_by(draw) == @dealt_to(draw, start)
+    and @unfinished.differs_only_in(draw, start.unfinished)
 }
 
 // Whether a draw made this sample from just the bits that it was dealt, and keeps none of them.
-spec fn Bits.gave<S: Source + Owned>(self, digits: Digits, curve: Curve, start: Bits<S>) -> Bool {
+spec fn Bits.gave<S: Source + Owned>(self, digits: Digits, draw: Draw, start: Bits<S>) -> Bool {
   @tape.follows(start.tape)
-    and curve.gives(digits, @dealt_to(curve, start))
-    and @unfinished[Int(curve)].remaining() == 0
-    and identical(@unfinished[1 - Int(curve)], start.unfinished[1 - Int(curve)])
+    and draw.gives(digits, @dealt_to(draw, start))
+    and @unfinished.kept_by(draw) == []
+    and @unfinished.differs_only_in(draw, start.unfinished)
 }
 
-inline fn Bits.sample(edit self, curve: Curve) -> Digits {
-  claim if succeeds { @gave(result, curve, old self) }
-  claim if fails { @is_keeping(curve, old self) and @tape.remaining() == 0 }
+inline fn Bits.sample(edit self, draw: Draw) -> Digits {
+  claim if succeeds { @gave(result, draw, old self) }
+  claim if fails { @is_keeping(draw, old self) and @tape.remaining() == 0 }
 
-  if @unfinished[Int(curve)].remaining() > 0 { return @finish_sample(curve) }
-  @tape.all_or_nothing((edit tape) => curve.draw(edit tape)) catch _ { @finish_sample(curve) }
+  if @unfinished.count(draw) > 0 { return @finish_sample(draw) }
+  @tape.all_or_nothing((edit tape) => draw.run(edit tape)) catch _ { @finish_sample(draw) }
 }
 
-// A draw that runs out keeps its bits, and the next draw of its curve starts with them.
+// A draw that runs out keeps its bits, and starts with them when it's next asked for.
 // - Starting again on new bits would thin the tail, since large numbers take more bits.
 // - No other call can have them, since bits that are known to leave a draw unfinished aren't fair.
-fn Bits.finish_sample(edit self, curve: Curve) -> Digits {
-  claim if succeeds { @gave(result, curve, old self) }
-  claim if fails { @is_keeping(curve, old self) and @tape.remaining() == 0 }
+fn Bits.finish_sample(edit self, draw: Draw) -> Digits {
+  claim if succeeds { @gave(result, draw, old self) }
+  claim if fails { @is_keeping(draw, old self) and @tape.remaining() == 0 }
 
   loop {
-    invariant @is_keeping(curve, old self)
+    invariant @is_keeping(draw, old self)
 
-    var joined = @unfinished[Int(curve)].followed_by(@tape)
-    digits = joined.all_or_nothing((edit tape) => curve.draw(edit tape)) catch _ {
-      @unfinished[Int(curve)] = joined
+    var joined = @unfinished.followed_by(draw, @tape)
+    digits = joined.all_or_nothing((edit tape) => draw.run(edit tape)) catch _ {
+      @unfinished.keep(draw, joined)
       @tape.skip(@tape.remaining())
 
       // Unlike other calls, a draw starts over. Doubling its bits keeps that from happening often.
-      @refill(max(min_refill_bytes, @unfinished[Int(curve)].remaining() / 8))
+      @refill(max(min_refill_bytes, @unfinished.count(draw) / 8))
       continue
     }
 
-    @unfinished[Int(curve)] = Tape.new([])
+    @unfinished.keep(draw, Tape.new([]))
     @tape.skip(@tape.remaining() - joined.remaining())
     return digits
   }

@@ -57,7 +57,7 @@ test "a long draw that a source has to refill for keeps nothing once it's finish
   var bits = bits_from(random.new(1))
   bits.feed(List.filled(10_000, u8(0xff)))
   expect exponential(edit bits).integer_part() >= 40_000
-  expect bits.unfinished.all(tape => tape.bytes.is_empty())
+  expect bits.unfinished.plain.all(tape => tape.bytes.is_empty())
 }
 
 test "draws from a generator are those from its bytes, across refills" {

@@ -8,7 +8,6 @@ import random
 import ./core/binary { bits_in }
 import ./core/compare
 import ./core/digits { Digits }
-import ./core/draw { Curve }
 import ./core/floats { Format }
 import ./core/fraction
 import ./core/pair { Pair }
@@ -17,6 +16,7 @@ import ./core/ratio
 import ./core/rounding
 import ./core/scale as scales { affine_of, unscaled }
 import ./core/tape as tapes { Tape }
+import ./core/unfinished { Draw, Unfinished }
 import ./core/wide { Wide }
 
 // An exact fraction of any size: `Ratio(4)`, `Ratio(1, 3)`, `Ratio.from_float(x)` or
@@ -72,19 +72,23 @@ pub Sample is Shown {
 // Draws from the exponential distribution with mean 1.
 pub fn exponential<S: Source + Owned>(edit bits: Bits<S>) -> Sample fails S.Failure | OutOfBits {
   claim never uses Tape.append except [Bits.refill]
-  claim if succeeds { bits.gave(result.digits, :exponential, old bits) }
-  claim if fails { bits.is_keeping(:exponential, old bits) and bits.left() == 0 }
+  claim if succeeds { bits.gave(result.digits, :plain(:exponential), old bits) }
+  claim if fails {
+    bits.is_keeping(:plain(:exponential), old bits) and bits.left() == 0
+  }
 
-  Sample { digits: bits.sample(:exponential) }
+  Sample { digits: bits.sample(:plain(:exponential)) }
 }
 
 // Draws from the normal distribution with mean 0 and standard deviation 1.
 pub fn normal<S: Source + Owned>(edit bits: Bits<S>) -> Sample fails S.Failure | OutOfBits {
   claim never uses Tape.append except [Bits.refill]
-  claim if succeeds { bits.gave(result.digits, :normal, old bits) }
-  claim if fails { bits.is_keeping(:normal, old bits) and bits.left() == 0 }
+  claim if succeeds { bits.gave(result.digits, :plain(:normal), old bits) }
+  claim if fails {
+    bits.is_keeping(:plain(:normal), old bits) and bits.left() == 0
+  }
 
-  Sample { digits: bits.sample(:normal) }
+  Sample { digits: bits.sample(:plain(:normal)) }
 }
 
 pub fn Sample.is_negative(self) -> Bool {

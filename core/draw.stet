@@ -24,24 +24,6 @@ pub inline fn Curve.draw(self, edit tape: Tape) -> Digits fails OutOfBits {
   }
 }
 
-// Whether a draw that's given these bits uses them all and no others, and returns these digits.
-pub spec fn Curve.gives(self, digits: Digits, bits: [u8]) -> Bool {
-  opaque
-
-  any tape: Tape {
-    @outcome(tape) is some((drawn, rest))
-      and identical(drawn, digits)
-      and tape.unread() == bits + rest.unread()
-  }
-}
-
-// Only claims use this, since they can't make a call that edits.
-pub fn Curve.outcome(self, tape: Tape) -> (Digits, Tape)? {
-  var rest = copy tape
-  digits = @draw(edit rest) catch _ { return none }
-  (digits, rest)
-}
-
 inline fn exponential(edit tape: Tape) -> Digits fails OutOfBits {
   quick_exponential.run(edit tape, (edit rest) => exponential_by_halves(edit rest))
     else panic("this step always gives a number")
