@@ -2,7 +2,7 @@
 
 pub module
 
-part bits, scaled
+part bits, ranges, scaled
 
 import random
 import ./core/binary { bits_in }
@@ -12,6 +12,7 @@ import ./core/floats { Format }
 import ./core/fraction
 import ./core/pair { Pair }
 import ./core/quick
+import ./core/range { Range }
 import ./core/ratio
 import ./core/rounding
 import ./core/scale as scales { affine_of, unscaled }
