@@ -23,6 +23,28 @@ pub fn normal_within<S: Source + Owned>(
   bits.sample_within(Range { curve: :normal, affine: unscaled, lower: above, upper: below })
 }
 
+// Draws an exponential number and scales it, given that it's then between the limits.
+pub fn scaled_exponential_within<S: Source + Owned>(
+  edit bits: Bits<S>,
+  take scale: Scale,
+  above: Ratio? = none,
+  below: Ratio? = none,
+) -> Scaled fails S.Failure | OutOfBits | BadRange {
+  asked = Range { curve: :exponential, affine: affine_of(scale), lower: above, upper: below }
+  bits.sample_within(asked).scaled(scale)
+}
+
+// Draws a normal number and scales it, given that it's then between the limits.
+pub fn scaled_normal_within<S: Source + Owned>(
+  edit bits: Bits<S>,
+  take scale: Scale,
+  above: Ratio? = none,
+  below: Ratio? = none,
+) -> Scaled fails S.Failure | OutOfBits | BadRange {
+  asked = Range { curve: :normal, affine: affine_of(scale), lower: above, upper: below }
+  bits.sample_within(asked).scaled(scale)
+}
+
 fn Bits.sample_within(edit self, take asked: Range) -> Sample {
   if asked.refusal() is some(reason) { fail reason }
   Sample { digits: @sample(:within(asked)) }

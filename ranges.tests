@@ -6,6 +6,12 @@ test "a range is refused before any bit is taken, even from an empty supply" {
   expect exponential_within(edit bits, Ratio(3), Ratio(2)) fails :out_of_order
   expect exponential_within(edit bits, below: Ratio(0)) fails :no_chance
   expect normal_within(edit bits, above: Ratio(1_000_000_000_001)) fails :too_far
+  expect scaled_exponential_within(edit bits, Scale(Ratio(-1)), above: Ratio(0)) fails :no_chance
+  expect scaled_normal_within(
+    edit bits,
+    Scale(Ratio(1, 10_000_000_000_000)),
+    above: Ratio(1),
+  ) fails :too_far
   expect bits.tape.position == 0 and bits.unfinished.total == 0
 }
 

@@ -3,7 +3,10 @@
 
 import big { Integer }
 import random
-import ../exactrandom { Bits, Ratio, Sample, bits_from, bits_of, exponential_within, normal_within }
+import ../exactrandom {
+  Bits, Ratio, Sample, Scale, bits_from, bits_of, exponential_within, normal_within,
+  scaled_exponential_within, scaled_normal_within,
+}
 
 const draws = 200_000
 
@@ -33,8 +36,10 @@ fn Batch.new(curve: Curve, above: Ratio? = none, below: Ratio? = none) -> Batch 
 fn Batch.expect_above(edit self, threshold: Ratio, share: F64) {
   var count = 0
   for edit x in @samples { count += Int(x.is_above(edit @bits, threshold)) }
-  expect (F64(count) / F64(draws) - share).abs() < 0.005
+  expect_share(count, share)
 }
+
+fn expect_share(count: Int, share: F64) { expect (F64(count) / F64(draws) - share).abs() < 0.005 }
 
 fn power_of_ten(exponent: Size) -> Integer { Integer.from_int(10).pow(exponent) }
 
@@ -114,4 +119,35 @@ test "an exponential above 10^12" {
   set_time_limit(120s)
   var batch = Batch(:exponential, above: Ratio(1_000_000_000_000))
   batch.expect_above(Ratio(1_000_000_000_001), 0.3679)
+}
+
+test "rods of 100 mm, give or take 0.1, that are over 101" {
+  set_time_limit(120s)
+  sign = each(1, -1)
+  millimeters = Scale(Ratio(sign, 10), offset: Ratio(100))
+  var bits = bits_from(random.new(1)), no_bits = bits_of([]), count = 0
+  for _ in 0..draws {
+    var rod = scaled_normal_within(edit bits, millimeters, above: Ratio(101))
+    expect rod.is_above(edit no_bits, Ratio(101))
+    expect rod.sample.is_above(edit no_bits, Ratio(10 * sign)) == (sign > 0)
+    count += Int(rod.is_above(edit bits, Ratio(10_101, 100)))
+  }
+
+  expect_share(count, 0.3625)
+  expect bits.used() < 300 * draws
+}
+
+test "an exponential with a factor of -90 and an offset of 5, below -8995" {
+  set_time_limit(120s)
+  scale = Scale(Ratio(-90), offset: Ratio(5))
+  var bits = bits_from(random.new(1)), no_bits = bits_of([]), count = 0
+  for _ in 0..draws {
+    var x = scaled_exponential_within(edit bits, scale, below: Ratio(-8995))
+    expect not x.is_above(edit no_bits, Ratio(-8995))
+    expect x.sample.is_above(edit no_bits, Ratio(100))
+    count += Int(not x.is_above(edit bits, Ratio(-9085)))
+  }
+
+  expect_share(count, 0.3679)
+  expect bits.used() < 300 * draws
 }
