@@ -1,11 +1,13 @@
 import random
 import ../exactrandom {
-  Bits, Ratio, Scale, Scaled, Source, bits_from, bits_of, exponential, normal,
+  Bits, Ratio, Scale, Scaled, Source, bits_from, bits_of, exponential, normal, normal_within,
+  scaled_exponential_within,
 }
 
 type Call =
   | exponential
   | normal
+  | within(i8, u8)
   | swap
   | refine(u8)
   | digit(u8)
@@ -33,6 +35,18 @@ fn Session.answer(edit self, step: Step) -> Text {
   match (step.call, step.is_scaled) {
     (:exponential, _) => @x.sample = exponential(edit @bits)
     (:normal, _) => @x.sample = normal(edit @bits)
+    (:within(from, length), false) => {
+      @x.sample = normal_within(edit @bits, Ratio(from, 30), Ratio(Int(from) + length + 1, 30))
+    }
+    (:within(from, length), true) => {
+      lower = Int(from) - 400
+      @x = scaled_exponential_within(
+        edit @bits,
+        scale(),
+        Ratio(lower, 30),
+        Ratio(lower + length + 1, 30),
+      )
+    }
     (:swap, _) => swap(edit @x, edit @y)
     (:refine(count), _) => @x.sample.refine(edit @bits, count)
     (:digit(index), _) => return "{@x.sample.digit(edit @bits, index)}"
