@@ -137,20 +137,25 @@ fn Bits.finish_sample(edit self, draw: Draw) -> Digits {
   loop {
     invariant @is_keeping(draw, old self)
 
-    var joined = @unfinished.followed_by(draw, @tape)
+    // Joining copies the bits, and there may be many draws to finish from one large supply.
+    next = @tape.front(@bytes_to_add(draw))
+    var joined = @unfinished.followed_by(draw, next)
     digits = joined.all_or_nothing((edit tape) => draw.run(edit tape)) catch _ {
       @unfinished.keep(draw, joined)
-      @tape.skip(@tape.remaining())
-
-      // Unlike other calls, a draw starts over. Doubling its bits keeps that from happening often.
-      @refill(max(min_refill_bytes, @unfinished.count(draw) / 8))
+      @tape.skip(next.remaining())
+      if @tape.remaining() == 0 { @refill(@bytes_to_add(draw)) }
       continue
     }
 
     @unfinished.keep(draw, Tape.new([]))
-    @tape.skip(@tape.remaining() - joined.remaining())
+    @tape.skip(next.remaining() - joined.remaining())
     return digits
   }
+}
+
+// Unlike other calls, a draw starts over. Doubling its bits keeps that from happening often.
+fn Bits.bytes_to_add(self, draw: Draw) -> Size {
+  max(min_refill_bytes, @unfinished.count(draw) / 8)
 }
 
 fn Bits.refill(edit self, wanted: Size) {

@@ -60,6 +60,16 @@ test "a long draw that a source has to refill for keeps nothing once it's finish
   expect bits.unfinished.plain.all(tape => tape.bytes.is_empty())
 }
 
+test "a long draw that's repeated goes on through all the bytes that are held, and takes no more" {
+  bytes = [u8(0b0111_1111)] + List.filled(5 * min_refill_bytes, u8(0xff)) + [0b0100_0000, 0xab]
+  var bits = bits_of(bytes[..2]), whole = bits_of(bytes)
+  expect "{exponential(edit bits)}" == "{exponential(edit whole)}"
+  expect exponential(edit bits) fails OutOfBits {}
+  bits.feed(bytes[2..])
+  expect "{exponential(edit bits)}" == "{exponential(edit whole)}"
+  expect bits.used() == whole.used() and bits.tape.remaining() == 14
+}
+
 test "draws from a generator are those from its bytes, across refills" {
   var bits = bits_from(random.new(1)), whole = bits_of(random.new(1).bytes(5 * min_refill_bytes))
   while bits.used() < 8 * 4 * min_refill_bytes {

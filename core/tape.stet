@@ -72,6 +72,15 @@ pub fn Tape.skip(edit self, count: Size) {
   @position += count
 }
 
+// A tape that has this one's next bits, from no more than `count` of its bytes.
+pub fn Tape.front(self, count: Size) -> Tape {
+  require count > 0
+  claim result.unread().is_prefix_of(@unread())
+
+  rest = @bytes[@position / 8..]
+  Tape { bytes: rest[..min(count, rest.size)], position: @position % 8 }
+}
+
 // A tape that has this one's unread bits, and then those of `next`.
 pub fn Tape.followed_by(self, next: Tape) -> Tape {
   claim result.unread() == @unread() + next.unread()

@@ -1,7 +1,10 @@
 // Makes each kind of call at a size where it takes a moment if its time grows with its input, and
 // most of a minute if it grows with the square.
 
-import exactrandom { Ratio, Sample, Scale, Source, bits_from, bits_of, normal }
+import big { Integer }
+import exactrandom {
+  OutOfBits, Ratio, Sample, Scale, Source, bits_from, bits_of, normal, normal_within,
+}
 import random
 
 const time_limit = 10s
@@ -68,6 +71,38 @@ fn join_many_scales() {
   for _ in 0..2500 { scale = scale.then(step) }
 }
 
+fn draw_from_a_tail() {
+  var bits = bits_from(random.new(1))
+  for _ in 0..1_000_000 { _ = normal_within(edit bits, above: Ratio(10)) }
+}
+
+fn draw_with_new_limits() {
+  var bits = bits_from(random.new(1)), rng = random.new(2)
+  for _ in 0..1_000_000 {
+    _ = normal_within(edit bits, above: Ratio.from_float(20.0 * rng.float() - 5.0))
+  }
+}
+
+fn draw_between_long_limits() {
+  var bits = bits_from(Trickle {})
+  (huge, one) = (Integer.from_int(10).pow(100_000), Integer.from_int(1))
+  _ = normal_within(edit bits, Ratio(1, 3), Ratio.from_big(huge.add_int(3), huge.mul_int(3)))
+  _ = normal_within(edit bits, Ratio.from_big(one, huge), Ratio.from_big(huge, one))
+}
+
+fn finish_many_ranges() {
+  var rng = random.new(1), bits = bits_of([])
+  ranges = 200_000
+  for limit in 0..ranges {
+    bits.feed(rng.bytes(1))
+    _ = normal_within(edit bits, above: Ratio(limit)) catch OutOfBits(_) {}
+    _ = bits.used()
+  }
+
+  bits.feed(rng.bytes(8_000_000))
+  for limit in 0..ranges { _ = normal_within(edit bits, above: Ratio(limit)) }
+}
+
 fn thirds() -> Scale { Scale(Ratio(1, 3), offset: Ratio(1, 7)) }
 
 fn main() {
@@ -78,6 +113,10 @@ fn main() {
     is_quick("comparing and rounding a long sample", compare_and_round_a_long_sample),
     is_quick("rounding to many places", round_to_many_places),
     is_quick("joining many scales", join_many_scales),
+    is_quick("a million draws from a tail", draw_from_a_tail),
+    is_quick("a million draws with new limits", draw_with_new_limits),
+    is_quick("drawing between long limits", draw_between_long_limits),
+    is_quick("finishing many ranges from a large supply", finish_many_ranges),
   ]
 
   if verdicts.has(false) { fail TooSlow {} }
