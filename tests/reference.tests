@@ -11,6 +11,13 @@ pub fn Fraction.is_less(self, other: Fraction) -> Bool {
   @top.mul(other.bottom).compare(other.top.mul(@bottom)) < 0
 }
 
+pub fn Fraction.plus(self, other: Fraction) -> Fraction {
+  Fraction {
+    top: @top.mul(other.bottom).add(other.top.mul(@bottom)),
+    bottom: @bottom.mul(other.bottom),
+  }
+}
+
 pub fn Fraction.halfway_to(self, other: Fraction) -> Fraction {
   Fraction {
     top: @top.mul(other.bottom).add(other.top.mul(@bottom)),
@@ -68,8 +75,23 @@ pub fn any_line(edit rng: random.Rng) -> Line {
   Line { factor, offset: if rng.chance(0.4) { fraction(0) } else { any_fraction(edit rng) } }
 }
 
+// Limits around zero, a binary fraction or some other number, which may be far out. They may be
+// closer together than any two floats.
+pub fn any_limits(edit rng: random.Rng) -> (Ratio, Ratio) {
+  top = rng.below(1 << rng.below(40)) * if rng.chance(0.5) { 1 } else { -1 }
+  middle = fraction(if rng.chance(0.2) { 0 } else { top }, 1 + rng.below(8))
+  exponent = 4 - rng.below(1 << rng.below(12)) % 1200
+  lower = middle.plus(fraction(-rng.below(20), 7, exponent))
+  (lower.ratio(), middle.plus(fraction(1 + rng.below(20), 7, exponent)).ratio())
+}
+
 pub fn any_sample(edit rng: random.Rng) -> Sample {
-  var bits = exactrandom.bits_of(rng.bytes(400))
+  var bits = exactrandom.bits_of(rng.bytes(1000))
+  if rng.chance(0.3) {
+    (lower, upper) = any_limits(edit rng)
+    return exactrandom.normal_within(edit bits, lower, upper)
+  }
+
   if rng.chance(0.3) { exactrandom.exponential(edit bits) } else { exactrandom.normal(edit bits) }
 }
 
