@@ -121,6 +121,7 @@ spec fn Bits.gave<S: Source + Owned>(self, digits: Digits, draw: Draw, start: Bi
 
 inline fn Bits.sample(edit self, draw: Draw) -> Digits {
   claim if succeeds { @gave(result, draw, old self) }
+  claim if succeeds and draw is :within(asked) { asked.encloses(result) }
   claim if fails { @is_keeping(draw, old self) and @tape.remaining() == 0 }
 
   if @unfinished.count(draw) > 0 { return @finish_sample(draw) }
@@ -132,6 +133,7 @@ inline fn Bits.sample(edit self, draw: Draw) -> Digits {
 // - No other call can have them, since bits that are known to leave a draw unfinished aren't fair.
 fn Bits.finish_sample(edit self, draw: Draw) -> Digits {
   claim if succeeds { @gave(result, draw, old self) }
+  claim if succeeds and draw is :within(asked) { asked.encloses(result) }
   claim if fails { @is_keeping(draw, old self) and @tape.remaining() == 0 }
 
   loop {

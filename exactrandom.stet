@@ -12,7 +12,7 @@ import ./core/floats { Format }
 import ./core/fraction
 import ./core/pair { Pair }
 import ./core/quick
-import ./core/range { Range }
+import ./core/range { Range, is_between }
 import ./core/ratio
 import ./core/rounding
 import ./core/scale as scales { affine_of, unscaled }

@@ -1,6 +1,7 @@
 // Exact fractions for the ends of a range. Unlike a Ratio, one isn't put in its lowest terms, which
 // would take longer than the draw that it's for.
 
+import ./arithmetic { is_quotient }
 import ./fraction { Fraction }
 import ./ratio { Ratio }
 import ./wide { Wide }
@@ -23,6 +24,14 @@ pub fn Limit.is_less(self, other: Limit) -> Bool {
   not other.top.mul(@bottom).is_at_most(@top.mul(other.bottom))
 }
 
+pub fn Limit.max(self, other: Limit) -> Limit {
+  claim every value: Fraction {
+    value.is_less(result.exact()) == (value.is_less(@exact()) or value.is_less(other.exact()))
+  }
+
+  if @is_less(other) { other } else { self }
+}
+
 pub fn Limit.minus(self, other: Limit) -> Limit {
   Limit {
     top: @top.mul(other.bottom).add(other.top.mul(@bottom).negated()),
@@ -31,4 +40,8 @@ pub fn Limit.minus(self, other: Limit) -> Limit {
 }
 
 // How many whole units of 2^-count it has.
-pub fn Limit.units(self, count: Size) -> Wide { @top.shl(count).floor_div(@bottom) }
+pub fn Limit.units(self, count: Size) -> Wide {
+  claim is_quotient(result.value(), @top.value() * (1 << count), @bottom.value())
+
+  @top.shl(count).floor_div(@bottom)
+}

@@ -4,8 +4,10 @@
 // above it from there on. If the curve is e^-g times that density at the candidate, then it's kept
 // when a new exponential number is above g. That takes only a comparison.
 
+import ./arithmetic { multiplying_keeps_order }
 import ./digits { Digits }
 import ./draw { Curve }
+import ./fraction { Fraction }
 import ./limit { Limit }
 import ./scale { Interval, unscaled }
 import ./tape as tapes { OutOfBits, Tape, Width }
@@ -22,9 +24,19 @@ type Shape =
   // The normal curve itself, from zero.
   | whole
 
+// The number that's this many units into the stretch.
+spec fn Proposal.edge(self, units: Int) -> Fraction {
+  Fraction { top: @start.value() + units, bottom: 1 << @count }
+}
+
 // Covers the magnitudes from `near`, which isn't negative, to `far`, which is greater. However
 // far out or close together they are, a fair share of the candidates is kept and is between them.
 pub fn Proposal.new(curve: Curve, near: Limit, far: Limit?) -> Proposal {
+  claim if near.exact().top >= 0 { result.edge(0).is_at_most(near.exact()) }
+  claim if result.shape is :flat(width) {
+    far is some(end) and end.exact().is_less(result.edge(1 << width))
+  }
+
   // The normal curve falls at a rate of x. A candidate's rate is the power of two at or below that.
   integer_width = near.units(0).bit_width()
   rate_exponent = if curve is :normal { max(integer_width - 1, 0) } else { 0 }
@@ -35,7 +47,13 @@ pub fn Proposal.new(curve: Curve, near: Limit, far: Limit?) -> Proposal {
       // This makes the range from 4 to 16 units long.
       count = length.bottom.bit_width() - length.top.bit_width() + 3
       start = near.units(count)
-      width = end.units(count).add(start.negated()).bit_width()
+      last = end.units(count)
+      width = last.add(start.negated()).bit_width()
+      proof multiplying_keeps_order(
+        last.value() + 1,
+        start.value() + (1 << width),
+        end.bottom.value(),
+      )
       return Proposal { curve, shape: :flat(width), start, count }
     }
   }

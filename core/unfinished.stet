@@ -9,6 +9,7 @@ pub type Draw = plain(Curve) | within(Range)
 
 pub inline fn Draw.run(self, edit tape: Tape) -> Digits fails OutOfBits {
   claim tape.position >= old tape.position
+  claim if succeeds and self is :within(range) { range.encloses(result) }
 
   match self {
     :plain(curve) => curve.draw(edit tape)
