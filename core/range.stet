@@ -188,8 +188,7 @@ fn Range.own_limits(self) -> (Limit?, Limit?) {
         and (if result.1 is some(high) { value.is_less(high.exact()) } else { true })
     }
   } by {
-    if @lower is some(lower) { unscaling(@affine, lower.exact(), value) }
-    if @upper is some(upper) { unscaling(@affine, upper.exact(), value) }
+    unscaling_limits(self, value)
   }
 
   claim if result is (some(low), some(high)) and not @is_out_of_order() {
@@ -202,28 +201,14 @@ fn Range.own_limits(self) -> (Limit?, Limit?) {
 
   claim @has_no_chance()
       == (@curve is :exponential and result.1 is some(high) and high.exact().top <= 0) by {
-    if @lower is some(lower) { unscaling(@affine, lower.exact(), Fraction { top: 0 }) }
-    if @upper is some(upper) { unscaling(@affine, upper.exact(), Fraction { top: 0 }) }
+    unscaling_limits(self, Fraction { top: 0 })
   }
 
   claim @is_too_far()
       == ((result.0 is some(low) and Fraction { top: max_distance }.is_less(low.exact()))
         or (result.1 is some(high) and high.exact().is_less(Fraction { top: -max_distance }))) by {
-    if @lower is some(lower) {
-      unscaling(@affine, lower.exact(), Fraction { top: max_distance })
-    }
-
-    if @upper is some(upper) {
-      unscaling(@affine, upper.exact(), Fraction { top: max_distance })
-    }
-
-    if @lower is some(lower) {
-      unscaling(@affine, lower.exact(), Fraction { top: -max_distance })
-    }
-
-    if @upper is some(upper) {
-      unscaling(@affine, upper.exact(), Fraction { top: -max_distance })
-    }
+    unscaling_limits(self, Fraction { top: max_distance })
+    unscaling_limits(self, Fraction { top: -max_distance })
   }
 
   (first, second) = (unscale(@lower, @affine), unscale(@upper, @affine))

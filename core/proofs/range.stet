@@ -9,16 +9,27 @@ spec fn source_of(scaled: Fraction, affine: Affine) -> Fraction {
   }.negated_if(factor < 0)
 }
 
-// A number is on the same side of a limit before it's scaled and after, unless the factor is
-// negative.
+// Whether a number is on the same side of a limit before it's scaled and after, or on the other
+// side if the factor is negative.
+spec fn keeps_its_side(value: Fraction, limit: Fraction, affine: Affine) -> Bool {
+  (own, scaled) = (source_of(limit, affine), affine.at(value))
+  (is_above, is_below) = (own.is_less(value), value.is_less(own))
+  (limit.is_less(scaled), scaled.is_less(limit))
+    == if affine.factor.value() > 0 { (is_above, is_below) } else { (is_below, is_above) }
+}
+
+proof fn unscaling_limits(asked: Range, value: Fraction) {
+  claim if asked.lower is some(limit) { keeps_its_side(value, limit.exact(), asked.affine) }
+  claim if asked.upper is some(limit) { keeps_its_side(value, limit.exact(), asked.affine) }
+
+  if asked.lower is some(limit) { unscaling(asked.affine, limit.exact(), value) }
+  if asked.upper is some(limit) { unscaling(asked.affine, limit.exact(), value) }
+}
+
 proof fn unscaling(affine: Affine, limit: Fraction, value: Fraction) {
-  spec (own, scaled) = (source_of(limit, affine), affine.at(value))
+  claim keeps_its_side(value, limit, affine)
 
-  claim limit.is_less(scaled)
-    == if affine.factor.value() > 0 { own.is_less(value) } else { value.is_less(own) }
-  claim scaled.is_less(limit)
-    == if affine.factor.value() > 0 { value.is_less(own) } else { own.is_less(value) }
-
+  scaled = affine.at(value)
   denominator = affine.exact_factor().bottom
   left = limit.top * denominator * value.bottom
   right = (affine.factor.value() * value.top + affine.offset.value() * value.bottom) * limit.bottom

@@ -24,13 +24,18 @@ pub proof fn lies_between(affine: Affine, x: Digits, value: Fraction) {
     slope * gone < 0 and slope * left < 0
   }
 
+  // Either way, it's between them.
   prove affine.least(x) * value.bottom < scaled < affine.most(x) * value.bottom by {
     cases slope > 0
   }
 
   shift_of_sum(affine.shift, x.count())
+
+  // The ends are over this denominator.
   prove affine.denominator_for(x) == denominator * unit
   prove affine.at(value).top * affine.denominator_for(x) == scaled * (denominator * denominator)
+
+  // Cross-multiplying leaves the same square on each side.
   prove affine.at(value).bottom == value.bottom * (denominator * denominator)
   multiplying_keeps_order(scaled, affine.least(x) * value.bottom, denominator * denominator)
   multiplying_keeps_order(affine.most(x) * value.bottom, scaled, denominator * denominator)
