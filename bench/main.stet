@@ -1,7 +1,9 @@
 // Times each kind of call, with the generator's own time included, and counts the bits that it
 // uses.
 
-import exactrandom { Bits, Ratio, Scale, bits_from, exponential, normal }
+import exactrandom {
+  Bits, Ratio, Scale, bits_from, exponential, exponential_within, normal, normal_within,
+}
 import random
 
 const calls = 5_000_000
@@ -50,4 +52,24 @@ fn main() {
     "scaled exponential, to an Int",
     (edit bits) => F64(exponential(edit bits).scaled(thirds).to_int(edit bits)),
   )
+
+  (ten, far, third) = (Ratio(10), Ratio(1_000_000_000_000), Ratio(1, 3))
+  measure("normal above 10", (edit bits) => F64(normal_within(edit bits, ten).integer_part()))
+  measure(
+    "normal above 10^12",
+    (edit bits) => F64(normal_within(edit bits, far).integer_part() % 2),
+  )
+  measure(
+    "exponential above 10",
+    (edit bits) => F64(exponential_within(edit bits, ten).integer_part()),
+  )
+  measure(
+    "normal from 1/3 to 5/2",
+    (edit bits) => F64(normal_within(edit bits, third, threshold).integer_part()),
+  )
+
+  var limits = random.new(2)
+  measure("normal above a new float", (edit bits) => {
+    F64(normal_within(edit bits, Ratio.from_float(20.0 * limits.float() - 5.0)).integer_part())
+  })
 }
