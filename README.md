@@ -22,7 +22,7 @@ fn main() {
 }
 ```
 
-demo/main.stet is a longer tour, which counts a rare event and recovers from running out of bits. Build it with `stet build demo/main.stet -o tmp/demo`.
+demo/main.stet is a longer tour, which counts one rare event, draws another directly, and recovers from running out of bits. Build it with `stet build demo/main.stet -o tmp/demo`.
 
 ## Samples
 Each call that may draw digits takes `edit bits` first, and may fail with `OutOfBits`.
@@ -30,6 +30,7 @@ Each call that may draw digits takes `edit bits` first, and may fail with `OutOf
 | Call | What it does |
 |-|-|
 | `exponential(edit bits)`, `normal(edit bits)` | Draw a `Sample`: with mean 1, or with mean 0 and standard deviation 1. |
+| `exponential_within`, `normal_within` | Draw one from a tail or an interval, as shown below. |
 | `x.scaled(scale)` | Turns it into a `Scaled`, which is exactly factor · x + offset. |
 | `x.is_above(edit bits, ratio)` | Compares it with a threshold. False means that it's below. |
 | `x.is_less_than(edit bits, edit y)` | Compares two `Sample`s, or two `Scaled`s of any scales. |
@@ -44,6 +45,41 @@ A `Scaled` has the same methods, except for the last two rows, which are on its 
 Thresholds and scales are exact, and of any size: `Ratio(1, 3)`, `Ratio.from_float(x)`, `Ratio.from_big(top, bottom)`, `Scale(factor, offset)`, `Scale.from_floats(factor, offset)` and `first.then(second)`.
 
 A `Sample` takes two words, and only uses the heap beyond 56 significant bits or 127 digits. A `Scaled` adds a word for its scale, and rounding one to an F64 can pass that limit: about one time in eight for a factor of 100/3. Neither can be copied, since the copies would go on to get different digits.
+
+## Tails and intervals
+To study a rare event, draw from just the range that you care about. The sample follows the curve exactly, given that it's between your limits.
+
+```stet
+import random
+import you/exactrandom { Ratio, Scale, bits_from, normal_within, scaled_normal_within }
+
+fn main() {
+  var bits = bits_from(random.new(2027))
+
+  // Only one normal number in 10^23 is above 10.
+  var x = normal_within(edit bits, above: Ratio(10))
+  Console.print(x.to_decimal(edit bits, 6))  // 10.034392
+
+  // A rod of 100 mm, give or take 0.1, that came out between 98 and 99.
+  millimeters = Scale(Ratio(1, 10), offset: Ratio(100))
+  var rod = scaled_normal_within(edit bits, millimeters, above: Ratio(98), below: Ratio(99))
+  Console.print(rod.to_decimal(edit bits, 3))  // 98.989
+}
+```
+
+That draw above 10 takes 260 ns and 20 random bits on average, so a million take a quarter of a second. The cost doesn't grow with the rarity. The costliest ranges that we've found, such as a normal between 0.99 and 2, take about 110 bits.
+
+`exponential_within` and `scaled_exponential_within` work in the same way. Leave out `above` or `below` for an open end. A range may be negative, span zero or be as narrow as you like. With a scale, whose factor may be negative, the limits are in the scaled units.
+
+The result is an ordinary `Sample` or `Scaled`. Its bounds are already within the range, so comparing it with either limit takes no bits. One from a very narrow or distant range has enough digits to need the heap.
+
+A range is refused with a `BadRange`, before any bit is taken, for the first of these that applies.
+
+| `BadRange` | When |
+|-|-|
+| `:out_of_order` | The lower limit isn't below the upper. |
+| `:no_chance` | The curve has no chance of any of it, as with an exponential below 0. |
+| `:too_far` | All of it is more than 10^12 from zero, in the curve's own units. The far limit may be of any size. |
 
 ## Random bits
 The samples are as good as your bits. `bits_from(random.new(seed))` is repeatable, but a seeded generator can't produce every string. `bits_of(bytes)` uses just those bytes. For a device, a file or the system's generator, write a `Source`:
@@ -69,7 +105,9 @@ fn main() {
 
 **After `OutOfBits`, call `bits.feed(more_bytes)` and repeat the same call.** You get the answer that you'd have had with all the bytes from the start. Don't start again on a new `Bits`: large samples take more bits, so giving up on unfinished draws thins the tails.
 
-You can make other calls before you repeat it, and they bias nothing. An unfinished draw keeps its bits for the next draw of that curve, so other calls only get bits that nothing has looked at. The repeat goes on with the bits that they leave, so its answer may differ, but it's just as exact.
+You can make other calls before you repeat it, and they bias nothing. An unfinished draw keeps its bits for the next of the same draw, so other calls only get bits that nothing has looked at. The repeat goes on with the bits that they leave, so its answer may differ, but it's just as exact.
+
+For a range, the same draw is one with the same curve, scale and limits, however those ratios are written. Any number of ranges may be unfinished at once, alongside the plain draws. A `Bits` holds on to each until you finish it.
 
 No call has a limit on its bits, since that would cut the tails too. So a source that's stuck on a pattern, and never ends, can keep a call running until memory runs out.
 
@@ -81,6 +119,9 @@ bench/main.stet measured these on one core of an AMD EPYC, including the generat
 | Draw | 14 ns, 7.2 bits | 72 ns, 29 bits |
 | Draw and round to an F64 | 22 ns, 60 bits | 85 ns, 82 bits |
 | Draw, scale and round to an F64 | 155 ns, 61 bits | 155 ns, 77 bits |
+| Draw above 10 | 120 ns, 7.2 bits | 260 ns, 20 bits |
+| Draw above 10^12 | | 470 ns, 28 bits |
+| Make a limit from a float, and draw above it | | 530 ns, 37 bits |
 
 `refine` draws a billion digits in under a second. Drawing n digits one at a time, as a comparison does while it's tied, takes time in proportion to n²: a third of a second for 300,000. So to read many with `digit`, call `refine` first. A draw starts over each time that it runs out, so one that's rigged to be very long, and is fed a byte at a time, is quadratic too.
 
@@ -89,7 +130,10 @@ These are claims on the calls that you make, so they cover the word-sized fast p
 
 - **Digits stay, and new ones are your bits.** Each call on a sample keeps its sign, its integer part and its digits, even if it fails. Each bit that it takes becomes the sample's next digit, in order, or in `is_less_than` the next digit of one of the two. It adds no other digits. `refine` and `digit` fail only if too few bits are left.
 - **No bit is made up, lost or given to two calls.** `bits_of`, `feed` and a refill add just the bytes that they're given, after those that are held. Nothing else adds a bit, and a refill adds none to `bits_of`'s. Calls take bits from the front.
-- **A draw that runs out keeps its bits to itself.** It keeps all that were left, and no other call takes or changes them. The next draw of that curve returns what the sampler makes of those bits, followed by the ones that it takes.
+- **A draw that runs out keeps its bits to itself.** It keeps all that were left, and no other call takes or changes them. The next of the same draw, whether plain or from a range, returns what its sampler makes of those bits, followed by the ones that it takes.
+- **A sample from a range lies inside it.** So do its bounds, and every continuation is strictly between your limits, once it's scaled.
+- **A range is refused for just the three reasons above,** with the first that applies, and your `Bits` is then unchanged.
+- **Nothing is trimmed from a range.** The stretch that's chosen for candidates covers all of it that the curve has a chance of, and the test of the limits only throws a candidate away if every continuation is outside. How candidates are spread over that stretch is only tested.
 - **Every continuation agrees with a comparison.** That's `is_above` and `is_less_than`, on a `Sample` or a `Scaled`. One fails only if every bit is taken and the intervals still overlap.
 - **Every continuation rounds to the answer.** That's `to_int`, `to_decimal`, `to_float` and `to_f32`, in every mode, and includes the decimal's text, subnormals, signed zeros and overflow. No other integer or float would meet the claim, and `TooLarge` means that no continuation rounds to an Int.
 - **An answer is never contradicted later,** since more digits only rule continuations out. `bounds`, `digit`, `is_negative` and `integer_part` are right about the digits too.
@@ -104,10 +148,12 @@ Each of these panics if it's broken.
 - The indexes, sums and ranges that aren't proved.
 
 ## What's only tested
-- **The distributions.** Nothing is proved of what the sampler makes of its bits. The trials' chances are bracketed by trying every string of 32 bits. The samplers are compared bit for bit with a plain version, their tables with their steps, and a million draws with each curve. Rigged bits reach the far tails.
+- **The distributions.** Nothing is proved of what the sampler makes of its bits. The trials' chances are bracketed by trying every string of 32 bits. The samplers are compared bit for bit with a plain version, their tables with their steps, and a million draws with each curve. Rigged bits reach the far tails. Draws from ranges are compared with their curves in 32 bins, for ranges that are open, span zero, start near 10^12 or are under 2^-1100 long.
+- **That a draw from a range takes under 300 bits on average.** That's tried on generated ranges, and on each side of where the sampler changes its method.
 - **That a draw or a rounding comes at all.** Their claims would let them run out of bits every time, and would let any call fail without asking its `Source` for more.
 - **That a comparison or a rounding draws no digit more than it needs.** Big-integer arithmetic confirms that one fewer wouldn't have done, even for a `TooLarge`.
 - **That running out and repeating a call changes no answer,** and that the calls in between get fair bits. That's tried on every pair of bytes, and against a plain model of mixed calls.
-- That ratios are in their lowest terms, what `used()` counts, how samples and ratios print, and a decimal's leading zeros and unsigned zero.
-- That an unscaled sample takes two words, even once it's rounded to a float.
-- How far ahead a `Source` is read, and that calls stay quick on millions of digits or bytes.
+- That ratios and scales are in their lowest terms, which is what makes two ways of writing a range the same draw.
+- What `used()` counts, how samples and ratios print, and a decimal's leading zeros and unsigned zero.
+- That an unscaled sample takes two words, even if it's from an everyday range or has been rounded to a float.
+- How far ahead a `Source` is read, and that calls stay quick on millions of digits or bytes, or with 200,000 ranges unfinished.
