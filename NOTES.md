@@ -1,7 +1,11 @@
 # Notes
 
 ## Open questions
-None.
+- Should a list finish a single draw that ran out earlier? A hand-written loop would, since its
+  first draw is that draw's repeat, and rule 13 says that a list is what the loop gives. But the list
+  would then get bits that another call has depended on, and bias both answers, which rules 4, 5
+  and 10 forbid. For now those rules win: the list leaves the draw's bits alone, and is what the loop
+  gives from the bits that nothing has looked at.
 
 ## Rules that must always hold
 1. My samples follow the exponential or the normal distribution exactly, however far out the tail.
@@ -19,6 +23,9 @@ None.
 9. Within a range, samples follow the curve exactly, right up to each limit and however far out.
 10. Running out never biases a sample, whatever other ranges I draw from before I repeat the call.
 11. Whatever the range, a draw takes under 300 random bits on average.
+12. Each float in a list is one exact sample, rounded once.
+13. A list is just what drawing and rounding one at a time gives from the same bits, and it uses
+    just the bits that they would. I get all of it or a failure, and never a shorter list.
 
 ## Other rules
 - An endless run of 0s, or of 1s, isn't a continuation. So a sample lies strictly between its
@@ -42,6 +49,16 @@ None.
 - A range is refused before any bit is taken, for the first of these that applies: its lower limit
   isn't below its upper, the curve has no chance of it, or all of it is more than 10^12 from zero in
   the curve's own units. So an exponential below -10^13 has no chance, and isn't called too far.
+- In a list with no limit, each float comes from a plain draw, and not from a range with neither
+  limit. A list's range is refused as any other is, even if its count is 0. Otherwise a count of 0
+  gives an empty list and takes no bits.
+- A list that runs out keeps its floats, and the draw or the rounding that it was in. The next of
+  the same list from that `Bits` goes on from there, and no other list or single draw gets any of
+  it. Meanwhile `used()` counts what it would for the loop. Any number of lists may be unfinished.
+- Two lists are the same if their curves, counts and rounding modes are, and their scales and limits
+  have the same values. No scale counts as a factor of 1 with no offset.
+- A list takes at most a tenth more time and memory than the loop. Its count has no limit, and it
+  only takes memory for the floats that it has drawn.
 - A zero denominator, a scale factor of zero, an infinity and a NaN fail with `BadNumber`. A negative
   factor is allowed.
 - Floats underflow and overflow as IEEE 754 says: to a signed zero, and to an infinity or, toward
