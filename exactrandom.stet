@@ -2,12 +2,13 @@
 
 pub module
 
-part bits, ranges, scaled
+part bits, lists, ranges, scaled
 
 import random
 import ./core/binary { bits_in }
 import ./core/compare
 import ./core/digits { Digits }
+import ./core/draw as draws
 import ./core/floats { Format }
 import ./core/fraction
 import ./core/pair { Pair }

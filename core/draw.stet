@@ -15,7 +15,7 @@ const quick_fractions = List.filled_by(3, k => Shortcut((edit tape) => normal_ab
 
 pub type Curve = exponential | normal
 
-pub inline fn Curve.draw(self, edit tape: Tape) -> Digits fails OutOfBits {
+internal inline fn Curve.draw(self, edit tape: Tape) -> Digits fails OutOfBits {
   claim tape.position >= old tape.position
 
   match self {
