@@ -18,7 +18,7 @@ import ./core/ratio
 import ./core/rounding
 import ./core/scale as scales { affine_of, unscaled }
 import ./core/tape as tapes { Tape }
-import ./core/unfinished { Draw, Unfinished }
+import ./core/unfinished { Batch, Draw, Progress, Unfinished }
 import ./core/wide { Wide }
 
 // An exact fraction of any size: `Ratio(4)`, `Ratio(1, 3)`, `Ratio.from_float(x)` or

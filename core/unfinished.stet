@@ -1,8 +1,9 @@
-// The draws that a caller can ask for, and the bits that each is keeping because it ran out.
+// The draws and the lists that a caller can ask for, and what each is keeping because it ran out.
 
 import ./digits { Digits }
 import ./draw { Curve }
 import ./range { Range }
+import ./scale { Affine }
 import ./tape as tapes { OutOfBits, Tape }
 
 pub type Draw = plain(Curve) | within(Range)
@@ -35,19 +36,28 @@ pub fn Draw.outcome(self, tape: Tape) -> (Digits, Tape)? {
   (digits, rest)
 }
 
+// A list of floats, each of which is drawn, scaled and rounded in the same way.
+pub data Batch { draw: Draw, affine: Affine, mode: Round, count: Size }
+
+// How far a list has got. Its next float is either still being drawn, and has `kept` some bits, or
+// is a `sample` that's still being rounded.
+pub data Progress { floats: List<F64> = [], kept: Tape = Tape.new([]), sample: Digits? = none }
+
 pub type Unfinished {
   // These are kept apart, so that a plain draw never has to look in the map.
   pub readonly plain: [Tape; 2],
   // A range is only here while it has some bits.
   ranges: Map<Range, Tape>,
-  // How many bits they have between them.
+  // So is a list.
+  lists: Map<Batch, Progress>,
+  // How many bits the draws have between them, including those that are part of a list.
   pub readonly total: Int,
 }
 
 pub fn Unfinished.new() -> Unfinished {
   claim every draw: Draw { result.kept_by(draw) == [] }
 
-  Unfinished { plain: [Tape.new([]), Tape.new([])], ranges: Map(), total: 0 }
+  Unfinished { plain: [Tape.new([]), Tape.new([])], ranges: Map(), lists: Map(), total: 0 }
 }
 
 pub spec fn Unfinished.kept_by(self, draw: Draw) -> [u8] {
@@ -87,9 +97,25 @@ pub fn Unfinished.keep(edit self, draw: Draw, take tape: Tape) {
   claim @kept_by(draw) == tape.unread() and @differs_only_in(draw, old self)
 
   @total += tape.remaining() - @count(draw)
+  _ = @exchange(draw, tape)
+}
+
+// The same, but it returns the bits that the draw had. They're still unfinished, and in the total.
+pub fn Unfinished.exchange(edit self, draw: Draw, take tape: Tape) -> Tape {
   match draw {
-    :plain(curve) => @plain[Int(curve)] = tape
-    :within(range) if tape.remaining() == 0 => @ranges.swap_remove(range)
-    :within(range) => @ranges[range] = tape
+    :plain(curve) => replace(edit @plain[Int(curve)], tape)
+    :within(range) if tape.remaining() == 0 => @ranges.swap_remove(range) else Tape.new([])
+    :within(range) => @ranges.put(range, tape) else Tape.new([])
+  }
+}
+
+// Hands over what a list was keeping, which is nothing unless it ran out.
+pub fn Unfinished.resume(edit self, batch: Batch) -> Progress {
+  @lists.swap_remove(batch) else Progress {}
+}
+
+pub fn Unfinished.suspend(edit self, batch: Batch, take progress: Progress) {
+  if progress.floats.size > 0 or progress.kept.remaining() > 0 or progress.sample is not none {
+    @lists[batch] = progress
   }
 }

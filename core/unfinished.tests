@@ -17,3 +17,12 @@ test "each draw keeps its own bits, and one that has none takes no room" {
   unfinished.keep(above(Ratio(10)), Tape.new([]))
   expect unfinished.total == 8 and unfinished.ranges.is_empty()
 }
+
+test "a list that has drawn nothing takes no room, and nor does one that's resumed" {
+  var unfinished = Unfinished()
+  batch = Batch { draw: :plain(:normal), affine: unscaled, mode: :half_even, count: 5 }
+  unfinished.suspend(batch, Progress {})
+  expect unfinished.lists.is_empty()
+  unfinished.suspend(batch, Progress { floats: [0.5] })
+  expect unfinished.resume(batch).floats == [0.5] and unfinished.lists.is_empty()
+}
