@@ -3,7 +3,7 @@
 
 import big { Integer }
 import exactrandom {
-  OutOfBits, Ratio, Sample, Scale, Source, bits_from, bits_of, normal, normal_within,
+  OutOfBits, Ratio, Sample, Scale, Source, bits_from, bits_of, draw_floats, normal, normal_within,
 }
 import random
 
@@ -103,6 +103,35 @@ fn finish_many_ranges() {
   for limit in 0..ranges { _ = normal_within(edit bits, above: Ratio(limit)) }
 }
 
+fn draw_a_long_list() {
+  var bits = bits_from(random.new(1))
+  _ = draw_floats(edit bits, :normal, 10_000_000)
+}
+
+fn keep_repeating_a_long_list() {
+  var rng = random.new(1), bits = bits_of([])
+  loop {
+    _ = draw_floats(edit bits, :normal, 1_000_000) catch OutOfBits(_) {
+      bits.feed(rng.bytes(8))
+      continue
+    }
+
+    return
+  }
+}
+
+fn finish_many_lists() {
+  var rng = random.new(1), bits = bits_of([])
+  lists = 100_000
+  for limit in 0..lists {
+    bits.feed(rng.bytes(8))
+    _ = draw_floats(edit bits, :normal, 5, above: Ratio(limit)) catch OutOfBits(_) {}
+  }
+
+  bits.feed(rng.bytes(8_000_000))
+  for limit in 0..lists { _ = draw_floats(edit bits, :normal, 5, above: Ratio(limit)) }
+}
+
 fn thirds() -> Scale { Scale(Ratio(1, 3), offset: Ratio(1, 7)) }
 
 fn main() {
@@ -117,6 +146,9 @@ fn main() {
     is_quick("a million draws with new limits", draw_with_new_limits),
     is_quick("drawing between long limits", draw_between_long_limits),
     is_quick("finishing many ranges from a large supply", finish_many_ranges),
+    is_quick("a list of ten million", draw_a_long_list),
+    is_quick("a long list that keeps running out", keep_repeating_a_long_list),
+    is_quick("finishing many lists", finish_many_lists),
   ]
 
   if verdicts.has(false) { fail TooSlow {} }
