@@ -52,9 +52,11 @@ spec fn Bits.taken(self) -> Int { @tape.taken() }
 
 spec fn Bits.left(self) -> Int { @supplied().size - @taken() }
 
-// Whether no call has taken a bit, and no draw has any to start with.
+// Whether no call has taken a bit, and no draw or list has any to start with.
 spec fn Bits.is_unused(self) -> Bool {
-  @taken() == 0 and every draw: Draw { @unfinished.kept_by(draw) == [] }
+  @taken() == 0
+    and (every draw: Draw { @unfinished.kept_by(draw) == [] })
+    and every batch: Batch { @unfinished.dealt_to(batch) == [] }
 }
 
 // Takes bits from a source, which is read a few thousand bytes ahead. A generator that the caller

@@ -5,6 +5,7 @@ pub module
 part bits, lists, ranges, scaled
 
 import random
+import ./core/batch as batches { Batch, Progress, Stage }
 import ./core/binary { bits_in }
 import ./core/compare
 import ./core/digits { Digits }
@@ -18,7 +19,7 @@ import ./core/ratio
 import ./core/rounding
 import ./core/scale as scales { affine_of, unscaled }
 import ./core/tape as tapes { Tape }
-import ./core/unfinished { Batch, Draw, Progress, Unfinished }
+import ./core/unfinished { Draw, Unfinished }
 import ./core/wide { Wide }
 
 // An exact fraction of any size: `Ratio(4)`, `Ratio(1, 3)`, `Ratio.from_float(x)` or

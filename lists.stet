@@ -20,6 +20,31 @@ pub fn draw_floats<S: Source + Owned>(
   below: Ratio? = none,
   mode: Round = :half_even,
 ) -> List<F64> fails S.Failure | OutOfBits | BadRange {
+  spec range_asked = Range {
+    curve,
+    affine: if scale is some(given) { affine_of(given) } else { unscaled },
+    lower: above,
+    upper: below,
+  }
+
+  spec asked = Batch {
+    draw: if above is none and below is none { :plain(curve) } else { :within(range_asked) },
+    affine: range_asked.affine,
+    mode,
+    count,
+  }
+
+  claim never uses Tape.append except [Bits.refill]
+  claim if succeeds {
+    range_asked.fault() is none and bits.gave_list(result, asked, old bits)
+  }
+
+  claim if fails BadRange(reason) {
+    range_asked.fault() == reason and identical(bits, old bits)
+  } else if fails {
+    range_asked.fault() is none and count > 0 and bits.is_keeping_list(asked, old bits)
+  }
+
   affine = if scale is some(given) { affine_of(given) } else { unscaled }
   draw: Draw = if above is none and below is none {
     :plain(curve)
@@ -27,31 +52,95 @@ pub fn draw_floats<S: Source + Owned>(
     :within(Range { curve, affine, lower: above, upper: below })
   }
 
-  if draw is :within(asked) and asked.refusal() is some(reason) { fail reason }
+  if draw is :within(limits) and limits.refusal() is some(reason) { fail reason }
   bits.finish_list(Batch { draw, affine, mode, count })
+}
+
+// The bits that a list has had since the supply was `start`: those that it had taken before it ran
+// out, and then those that were taken.
+spec fn Bits.dealt_to_list<S: Source + Owned>(self, batch: Batch, start: Bits<S>) -> [u8] {
+  require @tape.follows(start.tape)
+
+  start.unfinished.dealt_to(batch) + @tape.taken_since(start.tape)
+}
+
+// Whether a list has all the bits that it was dealt, and has left every other call's alone.
+spec fn Bits.is_keeping_list<S: Source + Owned>(self, batch: Batch, start: Bits<S>) -> Bool {
+  @tape.follows(start.tape)
+    and @unfinished.dealt_to(batch) == @dealt_to_list(batch, start)
+    and @unfinished.differs_only_in_list(batch, start.unfinished)
+}
+
+// Whether a whole list was made from just the bits that it was dealt, and keeps none of them.
+spec fn Bits.gave_list<S: Source + Owned>(self, list: [F64], batch: Batch, start: Bits<S>) -> Bool {
+  @tape.follows(start.tape)
+    and list.size == batch.count
+    and batch.gives(list, @dealt_to_list(batch, start))
+    and @unfinished.dealt_to(batch) == []
+    and @unfinished.differs_only_in_list(batch, start.unfinished)
 }
 
 // A list that runs out keeps all that it has drawn, for the same reasons as a single draw does.
 fn Bits.finish_list(edit self, batch: Batch) -> List<F64> {
-  Progress { floats: drawn, kept, sample } = @unfinished.resume(batch)
+  claim if succeeds { @gave_list(result, batch, old self) }
+  claim if fails { batch.count > 0 and @is_keeping_list(batch, old self) }
+
+  Progress { floats: drawn, kept, sample, dealt } = @unfinished.resume(batch)
   var list = drawn, unrounded = sample
 
   // A single draw may be unfinished too. Either would be biased if it finished the other's draw.
   set_aside = @unfinished.exchange(batch.draw, kept)
+  spec first = @stage(batch, list, unrounded)
   @fill(batch, edit list, edit unrounded) catch e {
+    proof batches.advancing(batch, first, @stage(batch, list, unrounded), dealt, @tape, old @tape)
     own = @unfinished.exchange(batch.draw, set_aside)
-    @unfinished.suspend(batch, Progress { floats: list, kept: own, sample: unrounded })
+    spec all = dealt + @tape.taken_since(old @tape)
+    @unfinished.suspend(batch, Progress {
+      floats: list,
+      kept: own,
+      sample: unrounded,
+      dealt: proof_only(all),
+    })
+
     fail e
   }
 
+  proof batches.advancing(batch, first, @stage(batch, list, unrounded), dealt, @tape, old @tape)
   _ = @unfinished.exchange(batch.draw, set_aside)
   list
 }
 
+// How far a list has got, while its draw's bits are where a single draw's would be.
+spec fn Bits.stage(self, batch: Batch, list: [F64], sample: Digits?) -> Stage {
+  Stage { floats: list, kept: @unfinished.kept_by(batch.draw), sample }
+}
+
+// Whether just the bits that were taken since `start` brought a list from one stage to another.
+spec fn Bits.advanced<S: Source + Owned>(
+  self,
+  batch: Batch,
+  from: Stage,
+  to: Stage,
+  start: Bits<S>,
+) -> Bool {
+  batch.advanced(from, to, @tape, start.tape)
+    and batch.has_room(to)
+    and @unfinished.differs_only_in(batch.draw, start.unfinished)
+}
+
+// Finishes rounding any sample that was left, and then draws and rounds the rest.
 fn Bits.fill(edit self, batch: Batch, edit list: List<F64>, edit unrounded: Digits?) {
+  spec first = (old self).stage(batch, old list, old unrounded)
+
+  proved require batch.has_room(@stage(batch, list, unrounded))
+  claim @advanced(batch, first, @stage(batch, list, unrounded), old self)
+  claim succeeds == (list.size == batch.count)
+
   is_scaled = batch.affine != unscaled
-  if unrounded.take() is some(x) { list.push(@rounded(x, batch, is_scaled, edit unrounded)) }
+  if unrounded.take() is some(x) { @add_rounded(x, batch, is_scaled, edit list, edit unrounded) }
   while list.size < batch.count {
+    invariant unrounded is none and @advanced(batch, first, @stage(batch, list, none), old self)
+
     // Room is made in steps, since the count may be far more than there are bits for. They end at
     // powers of two, so that a list which keeps running out isn't moved each time.
     goal = min(max(1 << list.size.bit_width(), min_list_room), batch.count)
@@ -60,25 +149,61 @@ fn Bits.fill(edit self, batch: Batch, edit list: List<F64>, edit unrounded: Digi
     // The quickest draw has a loop of its own, since choosing each time would add a tenth to it.
     if batch.draw is :plain(:exponential) and not is_scaled {
       while list.size < goal {
-        list.push(@rounded(@sample(:plain(:exponential)), batch, false, edit unrounded))
+        invariant unrounded is none and @advanced(batch, first, @stage(batch, list, none), old self)
+
+        @add_float(:plain(:exponential), batch, false, edit list, edit unrounded)
       }
     } else {
       while list.size < goal {
-        list.push(@rounded(@sample(batch.draw), batch, is_scaled, edit unrounded))
+        invariant unrounded is none and @advanced(batch, first, @stage(batch, list, none), old self)
+
+        @add_float(batch.draw, batch, is_scaled, edit list, edit unrounded)
       }
     }
   }
 }
 
+// `draw` and `is_scaled` repeat what `batch` says, so that a loop can give them as constants.
+inline fn Bits.add_float(
+  edit self,
+  draw: Draw,
+  batch: Batch,
+  is_scaled: Bool,
+  edit list: List<F64>,
+  edit unrounded: Digits?,
+) {
+  spec first = (old self).stage(batch, old list, none)
+
+  proved require list.size < batch.count, unrounded is none
+  proved require identical(draw, batch.draw), is_scaled == (batch.affine != unscaled)
+  claim @advanced(batch, first, @stage(batch, list, unrounded), old self)
+  claim list.size == old list.size + Int(succeeds) and (fails or unrounded is none)
+
+  x = @sample(draw)
+  prove @advanced(batch, first, @stage(batch, list, x), old self)
+  @add_rounded(x, batch, is_scaled, edit list, edit unrounded)
+}
+
 // If the bits run out, it leaves the sample in `unrounded`.
-inline fn Bits.rounded(
+inline fn Bits.add_rounded(
   edit self,
   take x: Digits,
   batch: Batch,
   is_scaled: Bool,
+  edit list: List<F64>,
   edit unrounded: Digits?,
-) -> F64 {
+) {
+  spec first = (old self).stage(batch, old list, old x)
+
+  proved require batch.has_room(@stage(batch, list, x)),
+    unrounded is none,
+    is_scaled == (batch.affine != unscaled)
+  claim @advanced(batch, first, @stage(batch, list, unrounded), old self)
+  claim list.size == old list.size + Int(succeeds) and succeeds == (unrounded is none)
+
   encoded = @run((edit tape) => {
+    invariant x.drew(old x, @tape, old @tape) and identical(@unfinished, old @unfinished)
+
     if is_scaled {
       quick.to_float(edit x, batch.affine, :f64, batch.mode, edit tape)
     } else {
@@ -89,5 +214,8 @@ inline fn Bits.rounded(
     fail e
   }
 
-  F64.from_bits(encoded)
+  prove @advanced(batch, first, @stage(batch, list, x), old self)
+  spec settled = @stage(batch, list, x)
+  list.push(F64.from_bits(encoded))
+  proof batches.stepping(batch, settled, @stage(batch, list, none), @tape, @tape)
 }

@@ -1,6 +1,7 @@
 // What the words in the package's claims mean for a caller, and that they aren't empty or loose.
 
 import ./core/arithmetic
+import ./core/batch as batches { Batch }
 import ./core/binary
 import ./core/digits { Digits }
 import ./core/floats { Format }
@@ -98,4 +99,66 @@ pub proof fn scaling_is_exact(given: Scale, factor: Fraction, offset: Fraction, 
     == factor.top * f.bottom * (x.top * o.bottom * x.bottom * offset.bottom)
   prove o.top * offset.bottom * (f.bottom * x.bottom * factor.bottom * x.bottom)
     == offset.top * o.bottom * (f.bottom * x.bottom * factor.bottom * x.bottom)
+}
+
+// No float in a list is a stray: each is the rounding of a number that's strictly within its
+// limits.
+pub proof fn listed_floats_come_from_their_range(
+  batch: Batch,
+  list: [F64],
+  bits: [u8],
+  index: Int,
+) {
+  require batch.gives(list, bits), 0 <= index < list.size
+  decreases list.size
+  claim rounds_from_range(batch, list[index])
+
+  prove every cut in 0..=bits.size {
+    if batch.gives(list[..list.size - 1], bits[..cut])
+        and batch.gives_one(list[list.size - 1], bits[cut..]) {
+      rounds_from_range(batch, list[index])
+    }
+  } by {
+    if index < list.size - 1 {
+      listed_floats_come_from_their_range(batch, list[..list.size - 1], bits[..cut], index)
+    } else {
+      one_float_comes_from_its_range(batch, list[index], bits[cut..])
+    }
+  }
+}
+
+spec fn rounds_from_range(batch: Batch, float: F64) -> Bool {
+  any value: Fraction {
+    Format.f64.rounds(batch.affine.at(value), float.bits(), batch.mode)
+      and if batch.draw is :within(range) { range.has(value) } else { true }
+  }
+}
+
+proof fn one_float_comes_from_its_range(batch: Batch, float: F64, bits: [u8]) {
+  require batch.gives_one(float, bits)
+  claim rounds_from_range(batch, float)
+
+  unfold batch.gives_one(float, bits)
+  prove every x: Digits {
+    if batch.samples(x, bits)
+        and floats.surely_rounds_to(x, batch.affine, :f64, float.bits(), batch.mode) {
+      rounds_from_range(batch, float)
+    }
+  } by {
+    unfold batch.samples(x, bits)
+    spec middle = Fraction {
+      top: 2 * x.prefix().value() + 1,
+      bottom: 2 * (1 << x.count()),
+    }.negated_if(x.is_negative())
+
+    the_middle_is_a_continuation(x)
+    prove every cut in 0..=bits.size {
+      every drawn: Digits {
+        if batch.allows(drawn) and x.extends(drawn, bits[cut..]) { rounds_from_range(batch, float) }
+      }
+    } by {
+      extending_narrows(drawn, x, bits[cut..], middle)
+      if batch.draw is :within(range) { scale.lies_between(range.affine, drawn, middle) }
+    }
+  }
 }

@@ -1,9 +1,9 @@
 // The draws and the lists that a caller can ask for, and what each is keeping because it ran out.
 
+import ./batch as batches { Batch, Progress }
 import ./digits { Digits }
 import ./draw { Curve }
 import ./range { Range }
-import ./scale { Affine }
 import ./tape as tapes { OutOfBits, Tape }
 
 pub type Draw = plain(Curve) | within(Range)
@@ -36,13 +36,6 @@ pub fn Draw.outcome(self, tape: Tape) -> (Digits, Tape)? {
   (digits, rest)
 }
 
-// A list of floats, each of which is drawn, scaled and rounded in the same way.
-pub data Batch { draw: Draw, affine: Affine, mode: Round, count: Size }
-
-// How far a list has got. Its next float is either still being drawn, and has `kept` some bits, or
-// is a `sample` that's still being rounded.
-pub data Progress { floats: List<F64> = [], kept: Tape = Tape.new([]), sample: Digits? = none }
-
 pub type Unfinished {
   // These are kept apart, so that a plain draw never has to look in the map.
   pub readonly plain: [Tape; 2],
@@ -53,9 +46,12 @@ pub type Unfinished {
   // How many bits the draws have between them, including those that are part of a list.
   pub readonly total: Int,
 }
+  // What a list is keeping is what its own bits have led to.
+  claim every batch, progress in @lists { batch.reaches(progress.stage(), progress.dealt) }
 
 pub fn Unfinished.new() -> Unfinished {
   claim every draw: Draw { result.kept_by(draw) == [] }
+  claim every batch: Batch { result.dealt_to(batch) == [] }
 
   Unfinished { plain: [Tape.new([]), Tape.new([])], ranges: Map(), lists: Map(), total: 0 }
 }
@@ -67,9 +63,22 @@ pub spec fn Unfinished.kept_by(self, draw: Draw) -> [u8] {
   }
 }
 
-// Whether every draw but this one has the bits that it had earlier.
+// Every bit that a list has taken, if it's unfinished.
+pub spec fn Unfinished.dealt_to(self, batch: Batch) -> [u8] {
+  if @lists.get(batch) is some(progress) { progress.dealt } else { [] }
+}
+
+// Whether every draw but this one, and every list, has what it had earlier.
 pub spec fn Unfinished.differs_only_in(self, draw: Draw, earlier: Unfinished) -> Bool {
-  every other: Draw { other == draw or @kept_by(other) == earlier.kept_by(other) }
+  identical(@lists, earlier.lists)
+    and every other: Draw { other == draw or @kept_by(other) == earlier.kept_by(other) }
+}
+
+// Whether every list but this one, and every draw, has what it had earlier.
+pub spec fn Unfinished.differs_only_in_list(self, batch: Batch, earlier: Unfinished) -> Bool {
+  (every draw: Draw { @kept_by(draw) == earlier.kept_by(draw) }) and every other: Batch {
+    other == batch or identical(@lists.get(other), earlier.lists.get(other))
+  }
 }
 
 // How many bits a draw is keeping.
@@ -102,6 +111,9 @@ pub fn Unfinished.keep(edit self, draw: Draw, take tape: Tape) {
 
 // The same, but it returns the bits that the draw had. They're still unfinished, and in the total.
 pub fn Unfinished.exchange(edit self, draw: Draw, take tape: Tape) -> Tape {
+  claim @kept_by(draw) == tape.unread() and @differs_only_in(draw, old self)
+  claim result.unread() == (old self).kept_by(draw)
+
   match draw {
     :plain(curve) => replace(edit @plain[Int(curve)], tape)
     :within(range) if tape.remaining() == 0 => @ranges.swap_remove(range) else Tape.new([])
@@ -111,10 +123,16 @@ pub fn Unfinished.exchange(edit self, draw: Draw, take tape: Tape) -> Tape {
 
 // Hands over what a list was keeping, which is nothing unless it ran out.
 pub fn Unfinished.resume(edit self, batch: Batch) -> Progress {
+  claim result.dealt == (old self).dealt_to(batch) and batch.reaches(result.stage(), result.dealt)
+  claim @dealt_to(batch) == [] and @differs_only_in_list(batch, old self)
+
   @lists.swap_remove(batch) else Progress {}
 }
 
 pub fn Unfinished.suspend(edit self, batch: Batch, take progress: Progress) {
+  proved require batch.reaches(progress.stage(), progress.dealt), @dealt_to(batch) == []
+  claim @dealt_to(batch) == progress.dealt and @differs_only_in_list(batch, old self)
+
   if progress.floats.size > 0 or progress.kept.remaining() > 0 or progress.sample is not none {
     @lists[batch] = progress
   }
