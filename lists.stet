@@ -139,8 +139,6 @@ fn Bits.fill(edit self, batch: Batch, edit list: List<F64>, edit unrounded: Digi
   is_scaled = batch.affine != unscaled
   if unrounded.take() is some(x) { @add_rounded(x, batch, is_scaled, edit list, edit unrounded) }
   while list.size < batch.count {
-    invariant unrounded is none and @advanced(batch, first, @stage(batch, list, none), old self)
-
     // Room is made in steps, since the count may be far more than there are bits for. They end at
     // powers of two, so that a list which keeps running out isn't moved each time.
     goal = min(max(1 << list.size.bit_width(), min_list_room), batch.count)

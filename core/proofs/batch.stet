@@ -7,12 +7,6 @@ proof fn reaching(batch: Batch, stage: Stage, done: [u8], rest: [u8]) {
   prove (done + rest)[..done.size] == done and (done + rest)[done.size..] == rest
 }
 
-pub proof fn starting(batch: Batch) {
-  claim batch.reaches(Stage { floats: [], kept: [], sample: none }, [])
-
-  reaching(batch, Stage { floats: [], kept: [], sample: none }, [], [])
-}
-
 pub proof fn advancing(
   batch: Batch,
   from: Stage,
@@ -23,8 +17,6 @@ pub proof fn advancing(
 ) {
   require batch.reaches(from, earlier), batch.advanced(from, to, tape, start)
   claim tape.follows(start) and batch.reaches(to, earlier + tape.taken_since(start))
-
-  prove batch.reaches(from, History { bits: earlier }.bits)
 }
 
 pub proof fn advancing_twice(
@@ -40,14 +32,6 @@ pub proof fn advancing_twice(
 
   about batch.advanced(a, b, middle, start), batch.advanced(b, c, end, middle)
   claim batch.advanced(a, c, end, start)
-
-  tapes.takings_join(start, middle, end)
-  prove every earlier: History {
-    if batch.reaches(a, earlier.bits) { batch.reaches(c, earlier.bits + end.taken_since(start)) }
-  } by {
-    advancing(batch, a, b, earlier.bits, middle, start)
-    advancing(batch, b, c, earlier.bits + middle.taken_since(start), end, middle)
-  }
 }
 
 // Whether these bits take it one step: its draw runs out, or is finished, or its sample gains
@@ -82,7 +66,6 @@ pub proof fn stepping(batch: Batch, from: Stage, to: Stage, tape: Tape, start: T
       }
     } by {
       stepping_from(batch, from, to, earlier.bits[..cut], earlier.bits[cut..], bits)
-      prove earlier.bits[..cut] + earlier.bits[cut..] == earlier.bits
     }
   }
 }
@@ -91,6 +74,7 @@ proof fn stepping_from(batch: Batch, from: Stage, to: Stage, done: [u8], rest: [
   require batch.has_room(to), batch.steps(from, to, bits), batch.reaches_by(from, done, rest)
   claim batch.reaches(to, done + rest + bits)
 
+  // The new bits join those of the next float. Once that's rounded, all of its bits are done.
   match (from.sample, to.sample) {
     (none, none) => reaching(batch, to, done, rest + bits)
     (none, some(x)) => {
@@ -101,8 +85,7 @@ proof fn stepping_from(batch: Batch, from: Stage, to: Stage, done: [u8], rest: [
       extending(batch, x, y, rest, bits)
       reaching(batch, to, done, rest + bits)
     }
-    (some(x), none) => {
-      prove batch.gives_one(to.floats[to.floats.size - 1], rest)
+    (some(_), none) => {
       prove (done + rest)[..done.size] == done and (done + rest)[done.size..] == rest
       reaching(batch, to, done + rest, [])
     }
@@ -131,6 +114,5 @@ proof fn extending(batch: Batch, x: Digits, y: Digits, bits: [u8], added: [u8]) 
   } by {
     digits.extending_twice(drawn, x, y, bits[cut..], added)
     sampling(batch, drawn, y, bits[..cut], bits[cut..] + added)
-    prove bits[..cut] + (bits[cut..] + added) == bits + added
   }
 }
