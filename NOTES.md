@@ -57,8 +57,8 @@
   it. Meanwhile `used()` counts what it would for the loop. Any number of lists may be unfinished.
 - Two lists are the same if their curves, counts and rounding modes are, and their scales and limits
   have the same values. No scale counts as a factor of 1 with no offset.
-- A list takes at most a tenth more time and memory than the loop. Its count has no limit, and it
-  only takes memory for the floats that it has drawn.
+- Apart from about 15 ns for the call, a list takes at most a tenth more time and memory than
+  the loop. Its count has no limit, and its memory grows only as floats are drawn.
 - A zero denominator, a scale factor of zero, an infinity and a NaN fail with `BadNumber`. A negative
   factor is allowed.
 - Floats underflow and overflow as IEEE 754 says: to a signed zero, and to an infinity or, toward

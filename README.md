@@ -81,6 +81,30 @@ A range is refused with a `BadRange`, before any bit is taken, for the first of 
 | `:no_chance` | The curve has no chance of any of it, as with an exponential below 0. |
 | `:too_far` | All of it is more than 10^12 from zero, in the curve's own units. The far limit may be of any size. |
 
+## A list of floats
+For a histogram or a model's inputs, ask `draw_floats` for a curve, which is `:normal` or `:exponential`, and a count.
+
+```stet
+import random
+import you/exactrandom { Ratio, Scale, bits_from, draw_floats }
+
+fn main() {
+  var bits = bits_from(random.new(2027))
+
+  noise = draw_floats(edit bits, :normal, 1000)
+  Console.print("{noise[..2]}")  // [0.6906416352942183, -0.5711702202277067]
+
+  // Waits with a mean of 90 seconds after a fixed 5, given that they're over 10 minutes.
+  seconds = Scale(Ratio(90), offset: Ratio(5))
+  waits = draw_floats(edit bits, :exponential, 1000, seconds, above: Ratio(600), mode: :ceiling)
+  Console.print("{waits.sum() / 1000.0}")
+}
+```
+
+`scale`, `above`, `below` and `mode` are optional, and mean what they do for one sample. The list is just what you'd get by drawing a sample, calling `to_float` and then drawing the next, and it uses the same bits. With no limit, each is a plain draw. A float may land on a limit or just past it, since it's rounded.
+
+You get the whole list or a failure. A bad range is refused even if the count is 0. If the bits run out, the `Bits` keeps what the list has drawn, and you can repeat the call as shown below.
+
 ## Random bits
 The samples are as good as your bits. `bits_from(random.new(seed))` is repeatable, but a seeded generator can't produce every string. `bits_of(bytes)` uses just those bytes. For a device, a file or the system's generator, write a `Source`:
 
@@ -109,6 +133,8 @@ You can make other calls before you repeat it, and they bias nothing. An unfinis
 
 For a range, the same draw is one with the same curve, scale and limits, however those ratios are written. Any number of ranges may be unfinished at once, alongside the plain draws. A `Bits` holds on to each until you finish it.
 
+So it is for a list, which is the same if its curve, count, scale, limits and mode are. An unfinished list keeps its floats too, and asking for fewer doesn't get them. Unlike your own loop, a list never finishes a single draw that ran out, since that would bias both. Nor does a single draw finish a list's.
+
 No call has a limit on its bits, since that would cut the tails too. So a source that's stuck on a pattern, and never ends, can keep a call running until memory runs out.
 
 ## Speed
@@ -123,6 +149,8 @@ bench/main.stet measured these on one core of an AMD EPYC, including the generat
 | Draw above 10^12 | | 470 ns, 28 bits |
 | Make a limit from a float, and draw above it | | 530 ns, 37 bits |
 
+Ten million normals from `draw_floats` take 0.9 seconds and 80 MB, as they do from a loop. bench/lists.stet compares the two: the call is within 5% of the loop, and a fifth to a third quicker with limits. Each call also costs about 15 ns, which only shows in a list of a few floats.
+
 `refine` draws a billion digits in under a second. Drawing n digits one at a time, as a comparison does while it's tied, takes time in proportion to n²: a third of a second for 300,000. So to read many with `digit`, call `refine` first. A draw starts over each time that it runs out, so one that's rigged to be very long, and is fed a byte at a time, is quadratic too.
 
 ## What's proved
@@ -136,6 +164,8 @@ These are claims on the calls that you make, so they cover the word-sized fast p
 - **Nothing is trimmed from a range.** The stretch that's chosen for candidates covers all of it that the curve has a chance of, and the test of the limits only throws a candidate away if every continuation is outside. How candidates are spread over that stretch is only tested.
 - **Every continuation agrees with a comparison.** That's `is_above` and `is_less_than`, on a `Sample` or a `Scaled`. One fails only if every bit is taken and the intervals still overlap.
 - **Every continuation rounds to the answer.** That's `to_int`, `to_decimal`, `to_float` and `to_f32`, in every mode, and includes the decimal's text, subnormals, signed zeros and overflow. No other integer or float would meet the claim, and `TooLarge` means that no continuation rounds to an Int.
+- **A list is whole, and each float is one sample, rounded once.** It has `count` floats, and the bits that it took divide into a run for each, in order, with none left over. Each run is one draw and then more of that sample's digits, and every continuation rounds to the float. With limits, the float is the rounding of a number between them. A list is refused just when its range would be, and otherwise a count of 0 succeeds and takes no bits.
+- **A list that runs out keeps its bits to itself.** The repeat's list is made in that way from those bits, followed by the ones that it takes. No other list or single draw takes or changes them, and a list leaves theirs alone.
 - **An answer is never contradicted later,** since more digits only rule continuations out. `bounds`, `digit`, `is_negative` and `integer_part` are right about the digits too.
 - **The answer is about the numbers that you gave.** A `Ratio` or a `Scale` has exactly the value of its integers, floats or ratios, and is refused only for a zero denominator, a zero factor, an infinity or a NaN. `scaled` and `then` apply scales in your order.
 
@@ -150,10 +180,11 @@ Each of these panics if it's broken.
 ## What's only tested
 - **The distributions.** Nothing is proved of what the sampler makes of its bits. The trials' chances are bracketed by trying every string of 32 bits. The samplers are compared bit for bit with a plain version, their tables with their steps, and a million draws with each curve. Rigged bits reach the far tails. Draws from ranges are compared with their curves in 32 bins, for ranges that are open, span zero, start near 10^12 or are under 2^-1100 long.
 - **That a draw from a range takes under 300 bits on average.** That's tried on generated ranges, and on each side of where the sampler changes its method.
-- **That a draw or a rounding comes at all.** Their claims would let them run out of bits every time, and would let any call fail without asking its `Source` for more.
+- **That a list equals the loop's, bit for bit.** Its claims would let it draw spare digits. It's compared with the loop on generated scales and limits, and on lists of 100,000 for each curve and mode, with and without a scale and limits.
+- **That a draw, a rounding or a list comes at all.** Their claims would let them run out of bits every time, and would let any call fail without asking its `Source` for more.
 - **That a comparison or a rounding draws no digit more than it needs.** Big-integer arithmetic confirms that one fewer wouldn't have done, even for a `TooLarge`.
-- **That running out and repeating a call changes no answer,** and that the calls in between get fair bits. That's tried on every pair of bytes, and against a plain model of mixed calls.
-- That ratios and scales are in their lowest terms, which is what makes two ways of writing a range the same draw.
+- **That running out and repeating a call changes no answer,** and that the calls in between get fair bits. That's tried on every pair of bytes, and against plain models of mixed calls, with lists among them.
+- That ratios and scales are in their lowest terms, which is what makes two ways of writing a range the same draw or list.
 - What `used()` counts, how samples and ratios print, and a decimal's leading zeros and unsigned zero.
 - That an unscaled sample takes two words, even if it's from an everyday range or has been rounded to a float.
-- How far ahead a `Source` is read, and that calls stay quick on millions of digits or bytes, or with 200,000 ranges unfinished.
+- How far ahead a `Source` is read, and that calls stay quick on millions of digits or bytes, with 200,000 ranges or 100,000 lists unfinished, or on a long list that keeps running out.
