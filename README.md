@@ -129,7 +129,9 @@ fn main() {
 
 **After `OutOfBits`, call `bits.feed(more_bytes)` and repeat the same call.** You get the answer that you'd have had with all the bytes from the start. Don't start again on a new `Bits`: large samples take more bits, so giving up on unfinished draws thins the tails.
 
-You can make other calls before you repeat it, and they bias nothing. An unfinished draw keeps its bits for the next of the same draw, so other calls only get bits that nothing has looked at. The repeat goes on with the bits that they leave, so its answer may differ, but it's just as exact.
+You can make other calls before you repeat it, and they bias nothing unless they're the same draw. An unfinished draw keeps its bits for the next of the same draw, so other calls only get bits that nothing has looked at. The repeat goes on with the bits that they leave, so its answer may differ, but it's just as exact.
+
+**Every `normal` call is the same draw, however you then scale it,** and so is every `exponential`. So repeat one that ran out before you draw from that curve for another purpose, or both will be biased.
 
 For a range, the same draw is one with the same curve, scale and limits, however those ratios are written. Any number of ranges may be unfinished at once, alongside the plain draws. A `Bits` holds on to each until you finish it.
 
@@ -154,18 +156,20 @@ Ten million normals from `draw_floats` take 0.9 seconds and 80 MB, as they do fr
 `refine` draws a billion digits in under a second. Drawing n digits one at a time, as a comparison does while it's tied, takes time in proportion to n²: a third of a second for 300,000. So to read many with `digit`, call `refine` first. A draw starts over each time that it runs out, so one that's rigged to be very long, and is fed a byte at a time, is quadratic too.
 
 ## What's proved
-These are claims on the calls that you make, so they cover the word-sized fast paths as well as the general code. They're about calls that return or fail, and don't rule out a panic or an endless run. They assume what's proved of Stet's `big` and std, and are proved with `random.Rng` or a stand-in as the `Source`. A *continuation* is any fraction that has the sample's sign and begins with its digits.
+The proofs cover how your bits are shared among calls, and what's done with a sample once it's drawn, including the fast paths. **The samplers, which turn bits into a new sample, are mostly only tested.** So it isn't proved that samples follow their curve, or that a draw depends on just the bits that it takes.
+
+The claims are about calls that return or fail, and don't rule out a panic or an endless run. They assume what's proved of Stet's `big` and std, and are proved with `random.Rng` or a stand-in as the `Source`. A *continuation* is any fraction that has the sample's sign and begins with its digits.
 
 - **Digits stay, and new ones are your bits.** Each call on a sample keeps its sign, its integer part and its digits, even if it fails. Each bit that it takes becomes the sample's next digit, in order, or in `is_less_than` the next digit of one of the two. It adds no other digits. `refine` and `digit` fail only if too few bits are left.
-- **No bit is made up, lost or given to two calls.** `bits_of`, `feed` and a refill add just the bytes that they're given, after those that are held. Nothing else adds a bit, and a refill adds none to `bits_of`'s. Calls take bits from the front.
-- **A draw that runs out keeps its bits to itself.** It keeps all that were left, and no other call takes or changes them. The next of the same draw, whether plain or from a range, returns what its sampler makes of those bits, followed by the ones that it takes.
+- **No bit is made up, lost or given to two calls.** That's proved of the `Bits` itself. It holds just the bytes from `bits_of`, `feed` and your `Source`, in the order that they came. Calls take bits from the front, and each bit is taken once.
+- **A draw that runs out keeps its bits to itself.** It keeps all that were left, and only the next of the same draw gets them, whether it's plain or from a range. That call runs the sampler on those bits, and then on new ones.
 - **A sample from a range lies inside it.** So do its bounds, and every continuation is strictly between your limits, once it's scaled.
 - **A range is refused for just the three reasons above,** with the first that applies, and your `Bits` is then unchanged.
-- **Nothing is trimmed from a range.** The stretch that's chosen for candidates covers all of it that the curve has a chance of, and the test of the limits only throws a candidate away if every continuation is outside. How candidates are spread over that stretch is only tested.
+- **Nothing is trimmed from a range.** Only two steps of this are proved. The sampler picks a stretch that covers all of the range that the curve has a chance of, and its check of your limits never rejects a number that's inside them. That it then draws from the whole stretch, and on both sides of zero, is only tested.
 - **Every continuation agrees with a comparison.** That's `is_above` and `is_less_than`, on a `Sample` or a `Scaled`. One fails only if every bit is taken and the intervals still overlap.
 - **Every continuation rounds to the answer.** That's `to_int`, `to_decimal`, `to_float` and `to_f32`, in every mode, and includes the decimal's text, subnormals, signed zeros and overflow. No other integer or float would meet the claim, and `TooLarge` means that no continuation rounds to an Int.
 - **A list is whole, and each float is one sample, rounded once.** It has `count` floats, and the bits that it took divide into a run for each, in order, with none left over. Each run is one draw and then more of that sample's digits, and every continuation rounds to the float. With limits, the float is the rounding of a number between them. A list is refused just when its range would be, and otherwise a count of 0 succeeds and takes no bits.
-- **A list that runs out keeps its bits to itself.** The repeat's list is made in that way from those bits, followed by the ones that it takes. No other list or single draw takes or changes them, and a list leaves theirs alone.
+- **A list that runs out keeps its bits to itself.** The repeat makes its list from those bits, and then from new ones. No other list or single draw takes or changes them, and a list leaves theirs alone.
 - **An answer is never contradicted later,** since more digits only rule continuations out. `bounds`, `digit`, `is_negative` and `integer_part` are right about the digits too.
 - **The answer is about the numbers that you gave.** A `Ratio` or a `Scale` has exactly the value of its integers, floats or ratios, and is refused only for a zero denominator, a zero factor, an infinity or a NaN. `scaled` and `then` apply scales in your order.
 
@@ -178,7 +182,8 @@ Each of these panics if it's broken.
 - The indexes, sums and ranges that aren't proved.
 
 ## What's only tested
-- **The distributions.** Nothing is proved of what the sampler makes of its bits. The trials' chances are bracketed by trying every string of 32 bits. The samplers are compared bit for bit with a plain version, their tables with their steps, and a million draws with each curve. Rigged bits reach the far tails. Draws from ranges are compared with their curves in 32 bins, for ranges that are open, span zero, start near 10^12 or are under 2^-1100 long.
+- **The distributions.** The trials' chances are bracketed by trying every string of 32 bits. The samplers are compared bit for bit with a plain version, their tables with their steps, and a million draws with each curve. Rigged bits reach the far tails. Draws from ranges are compared with their curves in 32 bins, for ranges that are open, span zero, start near 10^12 or are under 2^-1100 long.
+- **That a call depends on just the bits that it takes.** The samplers look ahead for speed, and the claims would let one use a bit that it leaves for the next call, or make one up when it should run out. Each call is tried with its bits fed a byte at a time, and has to give the same answer.
 - **That a draw from a range takes under 300 bits on average.** That's tried on generated ranges, and on each side of where the sampler changes its method.
 - **That a list equals the loop's, bit for bit.** Its claims would let it draw spare digits. It's compared with the loop on generated scales and limits, and on lists of 100,000 for each curve and mode, with and without a scale and limits.
 - **That a draw, a rounding or a list comes at all.** Their claims would let them run out of bits every time, and would let any call fail without asking its `Source` for more.
