@@ -30,3 +30,35 @@ README.md said more than the claims do about the samplers, and now says which pa
 - A narrow range's candidates come from only the lower half of their stretch.
 - `normal` makes up its sign when the bits run out.
 - A table lookup leaves some of the bits that it depended on for the next call.
+
+## 2027-01-09, at 4d89443
+**One bug: a long chain of exact scales takes minutes.** I found no wrong answer, panic or lost bit. There's also one more gap for the owner.
+
+### Bugs
+1. **Joining scales that are made from ratios takes minutes, where a second would do.** This compounds 5% a year, daily, for 50 years.
+
+   ```stet
+   var total = Scale(Ratio(1))
+   for _ in 0..18_250 { total = total.then(Scale(Ratio(7301, 7300))) }
+   var bits = bits_from(random.new(2027))
+   Console.print("{normal(edit bits).scaled(total).to_float(edit bits)}")
+   ```
+
+   - **The right answer** is 8.412297097374228, in a few seconds at most. README.md says that scales are "exact, and of any size", and warns of no such cost. Python's `fractions` does the same 18,250 products, exactly and in lowest terms, in 0.8 s. The same loop with `Scale.from_floats(7301.0 / 7300.0)` takes 2.7 s, though its numbers are four times as long.
+   - **What it did,** after `stet build`: it gave that answer in **140 s**. Ten years (3,650 steps) took 1.4 s and thirty (10,950) took 31 s, so the time grows nearly as the cube. Thirty years of `x = x.scaled(step)` took 32 s too.
+   - The chain in test/large.stet is made from floats, so it doesn't show this.
+
+### What I tried
+I looked where the last review didn't, mostly from another project after `stet add`.
+- One script of 30,000 rounds of mixed calls, with the same bytes from a generator, `bits_of`, a file, a pipe and four tasks at once. I also gave them from a source that returns 1 to 9 bytes, and half the time returns none or fails, even with `OutOfBits` or `BadRange`. Every answer and every `used()` was the same, as they were in a development build, in JavaScript and in Wasm.
+- `stet release` of the package and of that project, and `stet prove deps`. All passed.
+- Whether draws are independent: 10 million triples of exponentials, 10 million sets of four normals, and the low 12 bits of 30 million floats. All fit.
+- Many ties: the least of 50 exponentials, and the least of 20 normals above 10^12, found by `is_less_than` and then rounded from a second `Bits`. Both fit their curves.
+- Lists against the loop, for 13 kinds of draw at counts from 100 to 2^20 + 1, including subnormal and huge scales. The worst took 8% longer. Lists just over a power of two long, and up to a million short lists held at once, took no more memory.
+- 1,280 supplies of 4,000 bytes that repeat one or two bytes, each through eight kinds of list until it ran out. Each ended in `OutOfBits` within 5 ms.
+- A ratio with a million digits above and below, as a threshold, a limit and a scale. The slowest call was making the scale (9 s).
+
+### A gap for the owner to decide on
+1. **Repeating a line that draws and rounds biases the answer, with no warning.** README.md shows `normal(edit bits).to_decimal(edit bits, 50)`, and says to "repeat the same call" after `OutOfBits`. If it's the rounding that ran out, a user who repeats that whole line drops the unnamed sample and draws another. README.md warns about unfinished draws, but not about this.
+   - I made 2,000,000 floats by `exponential(edit bits).to_float(edit bits)`, feeding 8 bytes and repeating the line whenever it ran out. About 1,824 should be over 7, and 1,161 were. About 1,999 should be under 0.001, and 1,622 were.
+   - The bias fades as the feeds grow, and I couldn't see it with 4,096 bytes. Repeating `draw_floats` with a count of 1 had none at any size (1,799 and 1,976).
