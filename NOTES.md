@@ -1,11 +1,7 @@
 # Notes
 
 ## Open questions
-- Should a list finish a single draw that ran out earlier? A hand-written loop would, since its
-  first draw is that draw's repeat, and rule 13 says that a list is what the loop gives. But the list
-  would then get bits that another call has depended on, and bias both answers, which rules 4, 5
-  and 10 forbid. For now those rules win: the list leaves the draw's bits alone, and is what the loop
-  gives from the bits that nothing has looked at.
+None.
 
 ## Rules that must always hold
 1. My samples follow the exponential or the normal distribution exactly, however far out the tail.
@@ -25,7 +21,8 @@
 11. Whatever the range, a draw takes under 300 random bits on average.
 12. Each float in a list is one exact sample, rounded once.
 13. A list is just what drawing and rounding one at a time gives from the same bits, and it uses
-    just the bits that they would. I get all of it or a failure, and never a shorter list.
+    just the bits that they would. But it doesn't finish a single draw that ran out, and leaves that
+    draw's bits alone. I get all of it or a failure, and never a shorter list.
 
 ## Other rules
 - An endless run of 0s, or of 1s, isn't a continuation. So a sample lies strictly between its
@@ -57,8 +54,9 @@
   it. Meanwhile `used()` counts what it would for the loop. Any number of lists may be unfinished.
 - Two lists are the same if their curves, counts and rounding modes are, and their scales and limits
   have the same values. No scale counts as a factor of 1 with no offset.
-- Apart from about 15 ns for the call, a list takes at most a tenth more time and memory than
-  the loop. Its count has no limit, and its memory grows only as floats are drawn.
+- A call for a list costs about 15 ns, which the owner has settled is fine. Apart from that, a list
+  takes at most a tenth more time and memory than the loop. Its count has no limit, and its memory
+  grows only as floats are drawn.
 - A zero denominator, a scale factor of zero, an infinity and a NaN fail with `BadNumber`. A negative
   factor is allowed.
 - Floats underflow and overflow as IEEE 754 says: to a signed zero, and to an infinity or, toward
