@@ -1,0 +1,49 @@
+#!/bin/sh
+# Callers copy README.md's examples, so each has to run as shown, and to give fair samples.
+set -eu
+folder=tmp/readme
+rm -rf $folder
+mkdir -p $folder
+
+sed 's|you/exactrandom|exactrandom|' README.md | awk -v folder=$folder '
+  /^```stet$/ { file = folder "/example_" ++count ".stet"; next }
+  /^```$/ { file = "" }
+  file { print > file }
+'
+
+refuse() {
+  echo "$1"
+  exit 1
+}
+
+run() {
+  stet build "$1" -o $folder/program > $folder/log 2>&1 || refuse "$(cat $folder/log)"
+  $folder/program > $folder/printed || refuse "$1 failed, after printing: $(cat $folder/printed)"
+}
+
+# A comment after a `Console.print` is the line that it prints.
+for example in $folder/example_*.stet; do
+  run "$example"
+  sed -n 's|.*Console\.print(.*)  // ||p' "$example" | while read -r line; do
+    grep -qxF -e "$line" $folder/printed || refuse "$example didn't print $line"
+  done
+done
+
+# Runs the example that defines a function, with the `main` on standard input in place of its own.
+run_with_main() {
+  example=$(grep -l "^fn $1(" $folder/example_*.stet) || refuse "No example defines $1"
+  { sed '/^fn main()/,$d' "$example"; cat; } > $folder/"$1".stet
+  run $folder/"$1".stet
+}
+
+# Recovering as shown gives the floats that the same bytes give when they're there from the start.
+run_with_main next_float <<'END'
+fn main() -> u8 {
+  var rng = random.new(1), bits = bits_of([]), whole = bits_of(random.new(1).bytes(16_000_000))
+  floats = List.filled_by(2_000_000, _ => next_float(edit bits, edit rng))
+  is_same = floats == exactrandom.draw_floats(edit whole, :exponential, floats.size)
+  (over, under) = (floats.count(x => x > 7.0), floats.count(x => x < 0.001))
+  Console.print("{over} over 7, {under} under 0.001, the same floats: {is_same}")
+  if is_same and over == 1799 and under == 1976 { 0 } else { 1 }
+}
+END
