@@ -21,6 +21,13 @@ run() {
   $folder/program > $folder/printed || refuse "$1 failed, after printing: $(cat $folder/printed)"
 }
 
+# Repeating a line that draws a sample and then uses it would drop the sample. So no line of an
+# example or a comment makes two calls that take bits, and no call's result goes on to the next.
+{ grep -Hn '' README.md demo/*.stet; grep -Hn '^ *//' ./*.stet; } > $folder/shown
+if grep -E '\(edit \w+[^`]*\(edit \w+|:[0-9]+: *\.\w+\(edit ' $folder/shown; then
+  refuse "Each call that may run out needs a line of its own, and its sample a name"
+fi
+
 # A comment after a `Console.print` is the line that it prints.
 for example in $folder/example_*.stet; do
   run "$example"
