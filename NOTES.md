@@ -9,9 +9,9 @@ None.
 3. I get a comparison or a rounding only when every possible continuation agrees with it.
 4. If my random bits run out, I'm told. No bit is made up, and none is used twice. A bit that one
    call has depended on never goes to another, even if the first ran out.
-5. Running out spoils nothing: if I add bits and repeat the call, I get the answer that I'd have
-   had if they'd been there from the start. A call in between takes some of those bits, but biases
-   neither answer.
+5. Running out spoils nothing: if I add bits and repeat just the call that ran out, on the same
+   sample, I get the answer that I'd have had if they'd been there from the start. A call in between
+   takes some of those bits, but biases neither answer.
 6. A comparison or a rounding draws digits only while its answer is still open.
 7. A sample usually takes two words, and nothing on the heap. So does one from an everyday range.
 8. Every continuation of a sample drawn from a range lies inside that range, and so do its bounds
@@ -23,6 +23,8 @@ None.
 13. A list is just what drawing and rounding one at a time gives from the same bits, and it uses
     just the bits that they would. But it doesn't finish a single draw that ran out, and leaves that
     draw's bits alone. I get all of it or a failure, and never a shorter list.
+14. If I recover from running out as README.md says, my samples follow their curve exactly. No
+    example whose bits could run out draws and rounds on one line.
 
 ## Other rules
 - An endless run of 0s, or of 1s, isn't a continuation. So a sample lies strictly between its

@@ -120,14 +120,49 @@ SystemRandom is Source {
 
 fn main() {
   var bits = bits_from(SystemRandom {})
-  Console.print(normal(edit bits).to_decimal(edit bits, 50))
+  var x = normal(edit bits)
+  Console.print(x.to_decimal(edit bits, 50))
   Console.print("That took {bits.used()} bits")
 }
 ```
 
 **Make one `Bits` for each generator.** `bits_from(rng)` copies a generator that you go on using, so a second `bits_from(rng)` gives the same samples again. Pass one `Bits` around, or give each its own `random.stream(seed, n)`.
 
-**After `OutOfBits`, call `bits.feed(more_bytes)` and repeat the same call.** You get the answer that you'd have had with all the bytes from the start. Don't start again on a new `Bits`: large samples take more bits, so giving up on unfinished draws thins the tails.
+## Running out
+**After `OutOfBits`, call `bits.feed(more_bytes)` and repeat just the call that ran out, on the same sample.** You get the answer that you'd have had with all the bytes from the start. So a draw and its rounding each need their own recovery:
+
+```stet
+import random
+import you/exactrandom { Bits, NoSource, OutOfBits, Sample, bits_of, exponential }
+
+fn next_sample(edit bits: Bits<NoSource>, edit rng: random.Rng) -> Sample {
+  loop {
+    return exponential(edit bits) catch OutOfBits(_) {
+      bits.feed(rng.bytes(8))
+      continue
+    }
+  }
+}
+
+fn next_float(edit bits: Bits<NoSource>, edit rng: random.Rng) -> F64 {
+  // The draw is outside the loop, so a rounding that runs out is repeated on the same sample.
+  var x = next_sample(edit bits, edit rng)
+  loop {
+    return x.to_float(edit bits) catch OutOfBits(_) {
+      bits.feed(rng.bytes(8))
+      continue
+    }
+  }
+}
+
+fn main() {
+  var rng = random.new(1), bits = bits_of([])
+  waits = List.filled_by(2_000_000, _ => next_float(edit bits, edit rng))
+  Console.print("{waits.count(wait => wait > 7.0)} are over 7")  // 1799 are over 7
+}
+```
+
+**Dropping a sample whose rounding or comparison ran out biases the results,** and the package can't tell that you've done it. That's what happens if you draw and round on one line, and repeat the line: the count above falls by a third. Don't start again on a new `Bits` either. Large samples take more bits, so giving up on unfinished draws thins the tails.
 
 You can make other calls before you repeat it, and they bias nothing unless they're the same draw. An unfinished draw keeps its bits for the next of the same draw, so other calls only get bits that nothing has looked at. The repeat goes on with the bits that they leave, so its answer may differ, but it's just as exact.
 
@@ -192,4 +227,5 @@ Each of these panics if it's broken.
 - That ratios and scales are in their lowest terms, which is what makes two ways of writing a range the same draw or list.
 - What `used()` counts, how samples and ratios print, and a decimal's leading zeros and unsigned zero.
 - That an unscaled sample takes two words, even if it's from an everyday range or has been rounded to a float.
+- That this page's examples print what they say, and that its recovery gives the floats that the same bytes would all at once.
 - How far ahead a `Source` is read, and that calls stay quick on millions of digits or bytes, with 200,000 ranges or 100,000 lists unfinished, or on a long list that keeps running out.

@@ -2,9 +2,11 @@
 
 part of exactrandom
 
-// A call needed more random bits than there were. Nothing is lost: supply more and repeat the call,
-// and it gives the answer that it would have given had they been there from the start. Other calls
-// may come in between. They take some of the new bits, and bias nothing.
+// A call needed more random bits than there were. Nothing is lost: supply more and repeat just that
+// call, on the same sample, and it gives the answer that it would have given had they been there
+// from the start. Dropping a sample whose rounding or comparison ran out biases the results.
+//
+// Other calls may come in between. They take some of the new bits, and bias nothing.
 pub type OutOfBits = tapes.OutOfBits
 
 // A supply of bits that are independent, and as likely to be 0 as 1.
