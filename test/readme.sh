@@ -28,6 +28,22 @@ if grep -E '\(edit \w+[^`]*\(edit \w+|:[0-9]+: *\.\w+\(edit ' $folder/shown; the
   refuse "Each call that may run out needs a line of its own, and its sample a name"
 fi
 
+# The next of the same draw is always taken for the repeat. So wherever a paragraph, a rule or a
+# comment promises that other calls bias nothing, it has to give that limit.
+awk '
+  function judge() {
+    if (text ~ /(bias(es)? (nothing|neither)|never bias)/ && text !~ /same draw/) {
+      print place ": this promises no bias, and leaves out the same draw"
+      status = 1
+    }
+    text = ""
+  }
+  FNR == 1 || /^(\/\/)?$/ || /^([0-9]+\.|-) / { judge() }
+  text == "" { place = FILENAME ":" FNR }
+  { sub(/^ *(\/\/ *)?/, ""); if ($0 != "") text = text " " $0 }
+  END { judge(); exit status }
+' README.md NOTES.md ./*.stet
+
 # A comment after a `Console.print` is the line that it prints.
 for example in $folder/example_*.stet; do
   run "$example"

@@ -11,6 +11,8 @@ type Draw =
   | exponential
   | normal
   | normal_with_no_limit
+  | height
+  | noise
   | normal_above_10
   | normal_above_11
   | normal_from_10_to_11
@@ -26,6 +28,8 @@ fn draw(kind: Draw, edit bits: Bits<NoSource>) -> Sample? {
     :exponential => exponential(edit bits)
     :normal => normal(edit bits)
     :normal_with_no_limit => normal_within(edit bits)
+    :height => scaled_normal_within(edit bits, Scale(Ratio(10), Ratio(170))).sample
+    :noise => scaled_normal_within(edit bits, Scale(Ratio(1, 100))).sample
     :normal_above_10 => normal_within(edit bits, above: Ratio(10))
     :normal_above_11 => normal_within(edit bits, above: Ratio(11))
     :normal_from_10_to_11 => normal_within(edit bits, Ratio(10), Ratio(11))
