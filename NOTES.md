@@ -11,13 +11,15 @@ None.
    call has depended on never goes to another, even if the first ran out.
 5. Running out spoils nothing: if I add bits and repeat just the call that ran out, on the same
    sample, I get the answer that I'd have had if they'd been there from the start. A call in between
-   takes some of those bits, but biases neither answer.
+   takes some of those bits, but biases neither answer, unless it's the same draw or list. The next
+   of those is the repeat, whatever my purpose, so using it for another purpose biases both.
 6. A comparison or a rounding draws digits only while its answer is still open.
 7. A sample usually takes two words, and nothing on the heap. So does one from an everyday range.
 8. Every continuation of a sample drawn from a range lies inside that range, and so do its bounds
    as soon as it's returned.
 9. Within a range, samples follow the curve exactly, right up to each limit and however far out.
 10. Running out never biases a sample, whatever other ranges I draw from before I repeat the call.
+    One with the same curve, scale and limits is the same draw, and is taken for the repeat.
 11. Whatever the range, a draw takes under 300 random bits on average.
 12. Each float in a list is one exact sample, rounded once.
 13. A list is just what drawing and rounding one at a time gives from the same bits, and it uses
@@ -29,8 +31,9 @@ None.
 ## Other rules
 - An endless run of 0s, or of 1s, isn't a continuation. So a sample lies strictly between its
   bounds, 0.1… is above one half, and no comparison or rounding ever ties.
-- Other calls may come between a draw that ran out and its repeat. They get the next bits that
-  nothing has looked at, and the repeat goes on with the bits that they leave.
+- Other calls may come between a draw that ran out and its repeat, which is the next of the same
+  draw. They get the next bits that nothing has looked at, and the repeat goes on with the bits that
+  they leave.
 - Drawing millions of digits one at a time needn't be quick. `refine` gives the same digits at once.
 - `bits_from` accepts a generator that the caller can copy, and README.md warns that two calls with
   one `random.Rng` give the same samples.

@@ -166,7 +166,38 @@ fn main() {
 
 You can make other calls before you repeat it, and they bias nothing unless they're the same draw. An unfinished draw keeps its bits for the next of the same draw, so other calls only get bits that nothing has looked at. The repeat goes on with the bits that they leave, so its answer may differ, but it's just as exact.
 
-**Every `normal` call is the same draw, however you then scale it,** and so is every `exponential`. So repeat one that ran out before you draw from that curve for another purpose, or both will be biased.
+**Every `normal` call is the same draw, however you then scale it,** and so is every `exponential`. The package can't tell your purposes apart, so if one runs out and you draw from that curve for another purpose, that's taken for the repeat, and both are biased. To keep two purposes apart, give each its scale as you draw, with `scaled_normal_within` or `scaled_exponential_within` and no limits:
+
+```stet
+import random
+import you/exactrandom {
+  Bits, NoSource, OutOfBits, Ratio, Scale, Scaled, bits_of, scaled_normal_within,
+}
+
+fn draw_height(edit bits: Bits<NoSource>) -> Scaled {
+  scaled_normal_within(edit bits, Scale(Ratio(10), offset: Ratio(170)))
+}
+
+fn draw_noise(edit bits: Bits<NoSource>) -> Scaled {
+  scaled_normal_within(edit bits, Scale(Ratio(1, 100)))
+}
+
+fn main() {
+  var rng = random.new(2027), bits = bits_of([0xff])
+  var height = draw_height(edit bits) catch OutOfBits(_) {
+    bits.feed(rng.bytes(400))
+
+    // This has another scale, so it leaves the height's bits for the repeat.
+    var noise = draw_noise(edit bits)
+    Console.print(noise.to_decimal(edit bits, 4))  // -0.0038
+    draw_height(edit bits)
+  }
+
+  Console.print(height.to_decimal(edit bits, 1))  // 182.2
+}
+```
+
+Two purposes that have the same scale are still the same draw. Repeat the one that ran out first, or give each its own `Bits`.
 
 For a range, the same draw is one with the same curve, scale and limits, however those ratios are written. Any number of ranges may be unfinished at once, alongside the plain draws. A `Bits` holds on to each until you finish it.
 
@@ -227,5 +258,5 @@ Each of these panics if it's broken.
 - That ratios and scales are in their lowest terms, which is what makes two ways of writing a range the same draw or list.
 - What `used()` counts, how samples and ratios print, and a decimal's leading zeros and unsigned zero.
 - That an unscaled sample takes two words, even if it's from an everyday range or has been rounded to a float.
-- That this page's examples print what they say, and that its recovery gives the floats that the same bytes would all at once.
+- That this page's examples print what they say, that its recovery gives the floats that the same bytes would all at once, and that its two purposes keep their tails.
 - How far ahead a `Source` is read, and that calls stay quick on millions of digits or bytes, with 200,000 ranges or 100,000 lists unfinished, or on a long list that keeps running out.

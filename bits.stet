@@ -6,7 +6,10 @@ part of exactrandom
 // call, on the same sample, and it gives the answer that it would have given had they been there
 // from the start. Dropping a sample whose rounding or comparison ran out biases the results.
 //
-// Other calls may come in between. They take some of the new bits, and bias nothing.
+// Other calls may come in between. They take some of the new bits, and bias nothing unless they're
+// the same draw or list, which is taken for the repeat. Every `normal` is the same draw, and so is
+// every `exponential`. To keep two purposes apart, give each its own scale as you draw, as
+// `scaled_normal_within` lets you.
 pub type OutOfBits = tapes.OutOfBits
 
 // A supply of bits that are independent, and as likely to be 0 as 1.
