@@ -111,3 +111,78 @@ test "however many digits a call needs, it reads under one refill ahead" (
 
   expect bits.tape.remaining() < 8 * min_refill_bytes
 }
+
+data NeverNoticed {}
+data Broken { byte: u8, is_trickle: Bool = false, given: Size = 0 }
+
+// It stands for an endless source, but gives up before a call that goes on asking fills memory.
+Broken is Source {
+  fn next_bytes(edit self, wanted: Size) -> List<u8> fails NeverNoticed {
+    if @given >= 100_000 { fail NeverNoticed {} }
+    count = if @is_trickle { 1 } else { wanted }
+    @given += count
+    List.filled(count, @byte)
+  }
+}
+
+fn is_called_stuck<E>(call: fn() fails OutOfBits | E) -> Bool fails E {
+  call() catch OutOfBits(e) { return "{e}".contains("is stuck") }
+  false
+}
+
+test "a source of endless zeros or ones is reported as stuck" {
+  var zeros = bits_from(Broken { byte: 0 }), ones = bits_from(Broken { byte: 255 })
+  var twins = bits_of([0b01_01_0000])
+  var x = exponential(edit twins), y = exponential(edit twins)
+  expect is_called_stuck(() => { _ = normal(edit zeros) })
+  expect is_called_stuck(() => { _ = draw_floats(edit zeros, :normal, 10) })
+  expect is_called_stuck(() => { _ = x.is_less_than(edit zeros, edit y) })
+  expect is_called_stuck(() => { _ = exponential(edit ones) })
+}
+
+// Gives these lists, one each time that it's asked, and then has no more.
+data Recording { lists: List<List<u8>>, asked: Size = 0 }
+
+Recording is Source {
+  fn next_bytes(edit self, _wanted: Size) -> List<u8> {
+    @asked += 1
+    @lists.get(@asked - 1) else []
+  }
+}
+
+fn ones(count: Size) -> List<u8> { List.filled(count, u8(255)) }
+
+fn half_above(integer: Int) -> (Ratio, Ratio) { (Ratio(integer), Ratio(2 * integer + 1, 2)) }
+
+test "a source that only has no more bytes isn't called stuck" {
+  var bits = bits_from(Recording { lists: [ones(each(0, 1, 4095))] })
+  for _ in 0..3 {
+    _ = exponential(edit bits) catch e {
+      expect "{e}" == "the random bits have run out"
+      continue
+    }
+
+    panic("ones alone never make an exponential")
+  }
+}
+
+test "4,095 bytes that are the same aren't too many" {
+  var bits = bits_from(Recording { lists: [ones(4095), [64]] })
+  expect exponential(edit bits).bounds() == half_above(16_380) and bits.used() == 32_762
+}
+
+test "after 4,096 the source isn't asked again, and the repeat reads on" {
+  var bits = bits_from(Recording { lists: [ones(4096), [64]] })
+  expect is_called_stuck(() => { _ = exponential(edit bits) }) and bits.source.asked == 1
+  expect exponential(edit bits).bounds() == half_above(16_384) and bits.used() == 32_770
+}
+
+test "the count starts again after each report, so no tail is cut off" {
+  var bits = bits_from(Recording { lists: List.filled(10, ones(1024)) + [[64]] })
+  expect is_called_stuck(() => { _ = exponential(edit bits) }) and bits.source.asked == 4
+  expect is_called_stuck(() => { _ = exponential(edit bits) }) and bits.source.asked == 8
+  expect exponential(edit bits).bounds() == half_above(40_960) and bits.used() == 81_922
+
+  var whole = bits_of(ones(10_240) + [64])
+  expect exponential(edit whole).bounds() == half_above(40_960) and whole.used() == 81_922
+}
