@@ -186,3 +186,46 @@ test "the count starts again after each report, so no tail is cut off" {
   var whole = bits_of(ones(10_240) + [64])
   expect exponential(edit whole).bounds() == half_above(40_960) and whole.used() == 81_922
 }
+
+// Runs of two bytes, with lengths that often add up to about 4,096. A few lists are empty.
+fn any_runs(edit rng: random.Rng) -> List<u8> {
+  lengths = [1, 1, 1023, 1024, 2047, 2048, 4094, 4095, 4096, 5000]
+  var bytes = List<u8>()
+  for _ in 0..rng.below(3) {
+    bytes.grow_by(lengths[rng.below(lengths.size)], u8(rng.chance(0.2)))
+  }
+
+  bytes
+}
+
+test "a source is stuck just when its own last 4,096 bytes since any report are the same" (
+  seed: Int,
+) {
+  var rng = random.new(seed), first = bits_of([0b01_000000])
+  lists = List.filled_by(12, _ => any_runs(edit rng))
+  var bits = bits_from(Recording { lists }), x = exponential(edit first)
+  var asked = 0, counted = List<u8>(), held = List<u8>()
+  while asked < lists.size {
+    fed = any_runs(edit rng)
+    bits.feed(fed)
+    held += fed
+
+    var is_stuck = false
+    loop {
+      is_stuck =
+        counted.size >= 4096 and counted.last_items(4096).all(byte => byte == counted.last())
+      if is_stuck { break }
+      next = lists.get(asked) else []
+      asked += 1
+      if next.is_empty() { break }
+      counted += next
+      held += next
+    }
+
+    if is_stuck { counted.clear() }
+
+    // No supply is enough for this, so it reads on until it fails.
+    expect is_called_stuck(() => x.refine(edit bits, 1 << 56)) == is_stuck
+    expect bits.source.asked == asked and bits.tape.bytes == held
+  }
+}

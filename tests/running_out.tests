@@ -1,7 +1,7 @@
 import random
 import ../exactrandom {
-  Bits, Ratio, Scale, Scaled, Source, bits_from, bits_of, exponential, normal, normal_within,
-  scaled_exponential_within,
+  Bits, Curve, Ratio, Scale, Scaled, Source, bits_from, bits_of, draw_floats, exponential, normal,
+  normal_within, scaled_exponential_within,
 }
 
 type Call =
@@ -17,6 +17,7 @@ type Call =
   | decimal(u8)
   | float(Round)
   | f32(Round)
+  | floats(Curve)
 
 // Each call is made on a Scaled, or on the Sample inside it.
 data Step { call: Call, is_scaled: Bool }
@@ -62,6 +63,8 @@ fn Session.answer(edit self, step: Step) -> Text {
     (:float(mode), true) => return "{@x.to_float(edit @bits, mode)}"
     (:f32(mode), false) => return "{@x.sample.to_f32(edit @bits, mode)}"
     (:f32(mode), true) => return "{@x.to_f32(edit @bits, mode)}"
+    (:floats(curve), false) => return "{draw_floats(edit @bits, curve, 2)}"
+    (:floats(curve), true) => return "{draw_floats(edit @bits, curve, 2, scale(), below: Ratio(0))}"
   }
 
   "{@x.sample}"
@@ -109,5 +112,49 @@ test "every call goes back to its source for as long as it needs bits" (
   for step in steps {
     expect refilled.answer(step) == supplied.answer(step)
     expect refilled.bits.used() == supplied.bits.used()
+  }
+}
+
+data Bursts { lists: List<List<u8>> }
+
+Bursts is Source {
+  fn next_bytes(edit self, _wanted: Size) -> List<u8> { @lists.remove(0) }
+}
+
+fn Session.discard(edit self, count: Size) {
+  var own = bits_of([0b01_000000])
+  var spare = exponential(edit own)
+  spare.refine(edit @bits, spare.digit_count() + count)
+}
+
+fn Session.outcome(edit self, step: Step) -> Text {
+  @answer(step) catch exactrandom.OutOfBits(e) { "{e}" }
+}
+
+fn Session.state(self) -> Text { "{@x.sample} {@y.sample} {@bits.used()}" }
+
+test "every call reports a stuck source where it would have run out, and keeps just as much" (
+  seed: Int,
+  byte: u8,
+  left: u8,
+  step: Step,
+  between: Step,
+) {
+  (run, rest) = (List.filled(4096, byte), random.new(seed).bytes(2000))
+  var broken = Session(bits_from(Bursts { lists: [run, rest] })), starved = Session(bits_of(run))
+  broken.discard(8 * run.size - left)
+  starved.discard(8 * run.size - left)
+
+  (outcome, expected) = (broken.outcome(step), starved.outcome(step))
+  expect broken.state() == starved.state()
+  if expected != "the random bits have run out" {
+    expect outcome == expected
+    return
+  }
+
+  expect outcome.contains("is stuck")
+  starved.bits.feed(rest)
+  for later in [between, step] {
+    expect broken.answer(later) == starved.answer(later) and broken.state() == starved.state()
   }
 }
