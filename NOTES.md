@@ -1,7 +1,12 @@
 # Notes
 
 ## Open questions
-None.
+- Is it acceptable that the pattern `OutOfBits {}` has to be written `OutOfBits(_)`? A stuck source
+  has to fail as running out does, with its own message, and existing programs have to build. Stet
+  can't give all three. A second type of failure would break every `fails OutOfBits` list, and get
+  past every `catch OutOfBits`. A failure with no field has only one message. So `OutOfBits` has the
+  field `is_stuck`, with a default. Making, listing and catching one by its type all still build, but
+  a pattern with empty braces, as in `expect … fails OutOfBits {}`, is refused by the compiler.
 
 ## Rules that must always hold
 1. My samples follow the exponential or the normal distribution exactly, however far out the tail.
@@ -27,6 +32,7 @@ None.
     draw's bits alone. I get all of it or a failure, and never a shorter list.
 14. If I recover from running out as README.md says, my samples follow their curve exactly. No
     example whose bits could run out draws and rounds on one line.
+15. A source that's stuck on one byte is reported, and that loses no bit and cuts off no tail.
 
 ## Other rules
 - An endless run of 0s, or of 1s, isn't a continuation. So a sample lies strictly between its
@@ -40,6 +46,9 @@ None.
 - Each byte is used from its highest bit down. A `Source` is asked for 4,096 bytes at a time, once
   those that are held aren't enough. Only a draw that has already taken more than that asks for
   more. `used()` counts only the bits that calls have consumed.
+- A source that returns no bytes, or fails, doesn't interrupt the count of bytes that are the same.
+  A run that's over by the end of a list isn't reported, however long it was, and nor is one while
+  calls still get their answers from the bits that are held.
 - A draw that runs out keeps every bit that was left, and the next of the same draw from that `Bits`
   starts with them. No other call gets them, and `used()` counts them once that draw is finished.
   Any number of draws may be unfinished. Any other call that runs out keeps the digits that it had

@@ -203,7 +203,32 @@ For a range, the same draw is one with the same curve, scale and limits, however
 
 So it is for a list, which is the same if its curve, count, scale, limits and mode are. An unfinished list keeps its floats too, and asking for fewer doesn't get them. Unlike your own loop, a list never finishes a single draw that ran out, since that would bias both. Nor does a single draw finish a list's.
 
-No call has a limit on its bits, since that would cut the tails too. So a source that's stuck on a pattern, and never ends, can keep a call running until memory runs out.
+## A stuck source
+If the last 4,096 bytes that your `Source` gave are all the same byte, a call that needs more doesn't ask it again. It fails with an `OutOfBits` whose `is_stuck` is true, and keeps just what it would if the bits had run out.
+
+```stet
+import you/exactrandom { OutOfBits, Source, bits_from, normal }
+
+data BrokenDevice {}
+
+BrokenDevice is Source {
+  fn next_bytes(edit self, wanted: Size) -> List<u8> { List.filled(wanted, u8(0)) }
+}
+
+fn main() {
+  var bits = bits_from(BrokenDevice {})
+  _ = normal(edit bits) catch OutOfBits(e) {
+    Console.print("{e.is_stuck}")  // true
+    Console.print("{e}")  // the source of random bits is stuck, and keeps giving the same byte
+  }
+}
+```
+
+The count then starts again, so repeating the call reads on, and no tail is cut off. A loop that repeats calls from a `Source` should therefore look at `is_stuck`, or it may never end. Bytes from `bits_of` and `feed` never count, and don't interrupt the count.
+
+**A source that's stuck on a longer pattern isn't noticed.** No call has a limit on its bits, since that would cut the tails too. So such a source can keep a call running until memory runs out.
+
+To match any `OutOfBits`, write `OutOfBits(_)` or `OutOfBits { .. }`. Stet refuses the pattern `OutOfBits {}`, since it leaves out the field.
 
 ## Speed
 bench/main.stet measured these on one core of an AMD EPYC, including the generator's time.
@@ -228,6 +253,7 @@ The claims are about calls that return or fail, and don't rule out a panic or an
 
 - **Digits stay, and new ones are your bits.** Each call on a sample keeps its sign, its integer part and its digits, even if it fails. Each bit that it takes becomes the sample's next digit, in order, or in `is_less_than` the next digit of one of the two. It adds no other digits. `refine` and `digit` fail only if too few bits are left.
 - **No bit is made up, lost or given to two calls.** That's proved of the `Bits` itself. It holds just the bytes from `bits_of`, `feed` and your `Source`, in the order that they came. Calls take bits from the front, and each bit is taken once.
+- **A stuck source isn't asked again.** When the `Bits` goes for more bytes, it fails as stuck and leaves the source alone if the last 4,096 that it gave are the same. It counts just the source's bytes, and starts again after each report. What's said here of a call that fails or runs out covers this failure too, so it loses no bit.
 - **A draw that runs out keeps its bits to itself.** It keeps all that were left, and only the next of the same draw gets them, whether it's plain or from a range. That call runs the sampler on those bits, and then on new ones.
 - **A sample from a range lies inside it.** So do its bounds, and every continuation is strictly between your limits, once it's scaled.
 - **A range is refused for just the three reasons above,** with the first that applies, and your `Bits` is then unchanged.
@@ -255,6 +281,7 @@ Each of these panics if it's broken.
 - **That a draw, a rounding or a list comes at all.** Their claims would let them run out of bits every time, and would let any call fail without asking its `Source` for more.
 - **That a comparison or a rounding draws no digit more than it needs.** Big-integer arithmetic confirms that one fewer wouldn't have done, even for a `TooLarge`.
 - **That running out and repeating a call changes no answer,** and that the calls in between get fair bits. That's tried on every pair of bytes, and against plain models of mixed calls, with lists among them.
+- **That every kind of call passes on the report of a stuck source,** that its repeat reads on, and that no other source is called stuck.
 - That ratios and scales are in their lowest terms, which is what makes two ways of writing a range the same draw or list.
 - What `used()` counts, how samples and ratios print, and a decimal's leading zeros and unsigned zero.
 - That an unscaled sample takes two words, even if it's from an everyday range or has been rounded to a float.

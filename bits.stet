@@ -10,6 +10,9 @@ part of exactrandom
 // the same draw or list, which is taken for the repeat. Every `normal` is the same draw, and so is
 // every `exponential`. To keep two purposes apart, give each its own scale as you draw, as
 // `scaled_normal_within` lets you.
+//
+// If `is_stuck` is true, the source wasn't asked for more, because its last 4,096 bytes were all
+// the same. The count then starts again, so repeating the call reads on.
 pub type OutOfBits = tapes.OutOfBits
 
 // A supply of bits that are independent, and as likely to be 0 as 1.
@@ -38,6 +41,8 @@ const min_refill_bytes = 4096
 // bits again.
 pub unique type Bits<S: Source + Owned> {
   source: S,
+  // It counts what the source has given since it was last reported as stuck.
+  streak: Streak = Streak(),
   tape: Tape,
   dropped: Int = 0,
   unfinished: Unfinished = Unfinished(),
@@ -67,14 +72,14 @@ spec fn Bits.is_unused(self) -> Bool {
 // Takes bits from a source, which is read a few thousand bytes ahead. A generator that the caller
 // goes on using is copied, and would give the same bits again.
 pub fn bits_from<S: Source + Owned>(take source: S) -> Bits<S> {
-  claim result.supplied() == [] and result.is_unused()
+  claim result.supplied() == [] and result.is_unused() and result.streak.counted == []
 
   Bits { source, tape: Tape.new([]) }
 }
 
 // Takes bits from these bytes and no others, starting at the highest bit of the first.
 pub fn bits_of(take bytes: List<u8>) -> Bits<NoSource> {
-  claim result.supplied() == bits_in(bytes) and result.is_unused()
+  claim result.supplied() == bits_in(bytes) and result.is_unused() and result.streak.counted == []
 
   Bits { source: NoSource {}, given: proof_only(bits_in(bytes)), tape: Tape.new(bytes) }
 }
@@ -82,7 +87,7 @@ pub fn bits_of(take bytes: List<u8>) -> Bits<NoSource> {
 // Adds bytes, to be used after those that are already held.
 pub fn Bits.feed(edit self, bytes: [u8]) {
   claim @supplied() == (old self).supplied() + bits_in(bytes) and @taken() == (old self).taken()
-  claim identical(@unfinished, old @unfinished)
+  claim identical(@unfinished, old @unfinished) and identical(@streak, old @streak)
 
   // Dropping moves the unused bytes, so it waits until that costs no more than it frees.
   if @tape.position >= @tape.remaining() { @dropped += @tape.drop_used() }
@@ -175,8 +180,25 @@ fn Bits.refill(edit self, wanted: Size) {
     @supplied() == (old self).supplied()
   }
 
+  // A stuck source is reported without being asked, and the count starts again.
+  claim if ends_stuck(old @streak.counted) {
+    fails OutOfBits { is_stuck: true } and identical(@source, old @source) and @streak.counted == []
+  } else if succeeds {
+    (old @streak.counted).is_prefix_of(@streak.counted)
+      and @supplied()
+        == (old self).supplied() + bits_in(@streak.counted[old @streak.counted.size..])
+  } else {
+    @streak.counted == old @streak.counted
+  }
+
+  if @streak.is_stuck() {
+    @streak = Streak()
+    fail OutOfBits { is_stuck: true }
+  }
+
   bytes = @source.next_bytes(wanted)
   if bytes.is_empty() { fail OutOfBits {} }
+  @streak.count(bytes)
   @feed(bytes)
 
   // It adds just what the source gave. This is a step, since a claim can't name a trait's member.

@@ -1,7 +1,7 @@
 test "bytes that are fed follow those that are left" {
   var bits = bits_of([0xab, 0xcd])
   expect bits.run((edit tape) => tape.read(12)) == 0xabc
-  expect bits.run((edit tape) => tape.read(12)) fails OutOfBits {}
+  expect bits.run((edit tape) => tape.read(12)) fails OutOfBits { is_stuck: false }
   bits.feed([0xef])
   expect bits.run((edit tape) => tape.read(12)) == 0xdef
   expect bits.used() == 24
@@ -64,7 +64,7 @@ test "a long draw that's repeated goes on through all the bytes that are held, a
   bytes = [u8(0b0111_1111)] + List.filled(5 * min_refill_bytes, u8(0xff)) + [0b0100_0000, 0xab]
   var bits = bits_of(bytes[..2]), whole = bits_of(bytes)
   expect "{exponential(edit bits)}" == "{exponential(edit whole)}"
-  expect exponential(edit bits) fails OutOfBits {}
+  expect exponential(edit bits) fails OutOfBits { is_stuck: false }
   bits.feed(bytes[2..])
   expect "{exponential(edit bits)}" == "{exponential(edit whole)}"
   expect bits.used() == whole.used() and bits.tape.remaining() == 14
@@ -126,7 +126,11 @@ Broken is Source {
 }
 
 fn is_called_stuck<E>(call: fn() fails OutOfBits | E) -> Bool fails E {
-  call() catch OutOfBits(e) { return "{e}".contains("is stuck") }
+  call() catch OutOfBits(e) {
+    expect e.is_stuck == "{e}".contains("is stuck")
+    return e.is_stuck
+  }
+
   false
 }
 
@@ -158,7 +162,7 @@ test "a source that only has no more bytes isn't called stuck" {
   var bits = bits_from(Recording { lists: [ones(each(0, 1, 4095))] })
   for _ in 0..3 {
     _ = exponential(edit bits) catch e {
-      expect "{e}" == "the random bits have run out"
+      expect not e.is_stuck and "{e}" == "the random bits have run out"
       continue
     }
 

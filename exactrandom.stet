@@ -18,6 +18,7 @@ import ./core/range { Range, is_between }
 import ./core/ratio
 import ./core/rounding
 import ./core/scale as scales { affine_of, unscaled }
+import ./core/streak { Streak, ends_stuck }
 import ./core/tape as tapes { Tape }
 import ./core/unfinished { Draw, Unfinished }
 import ./core/wide { Wide }

@@ -7,13 +7,13 @@ test "an exponential number, worked by hand" {
   expect "{x}" == "1.1…" and bits.used() == 5
   expect x.integer_part() == 1 and x.digit_count() == 1 and not x.is_negative()
   expect x.digit(edit bits, 2) == 1 and x.digit(edit bits, 1) == 0
-  expect x.refine(edit bits, 5) fails OutOfBits {}
+  expect x.refine(edit bits, 5) fails OutOfBits { is_stuck: false }
   expect "{x}" == "1.101…"
 }
 
 test "the exponential tail goes beyond any logarithm of a float" {
   var bits = bits_of(List.filled(1000, u8(0xff)))
-  expect exponential(edit bits) fails OutOfBits {}
+  expect exponential(edit bits) fails OutOfBits { is_stuck: false }
   expect bits.used() == 0
   bits.feed([0b0100_0000])
   expect exponential(edit bits).integer_part() == 4000
@@ -37,8 +37,8 @@ fn bytes_from(script: Str) -> List<u8> {
 
 test "bits that are stuck give no sample" {
   var bits = bits_of(List.filled(each(0, 1, 5000), each(u8(0), u8(0xff))))
-  expect exponential(edit bits) fails OutOfBits {}
-  expect normal(edit bits) fails OutOfBits {}
+  expect exponential(edit bits) fails OutOfBits { is_stuck: false }
+  expect normal(edit bits) fails OutOfBits { is_stuck: false }
 }
 
 test "samples take two words each" {

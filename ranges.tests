@@ -32,7 +32,7 @@ test "samples from everyday ranges take two words each, even once they're rounde
 
 test "bits that are stuck give no sample from a tail" {
   var bits = bits_of(List.filled(each(0, 1, 5000), each(u8(0), u8(0xff))))
-  expect normal_within(edit bits, above: Ratio(10)) fails OutOfBits {}
+  expect normal_within(edit bits, above: Ratio(10)) fails OutOfBits { is_stuck: false }
   expect bits.used() == 0
 }
 

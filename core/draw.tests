@@ -20,7 +20,7 @@ test "exponential numbers match the plain version's, until the bits run out" (se
     expect exponential(edit tape).binary() == expected and tape.position == coins.used
   }
 
-  expect exponential(edit tape) fails OutOfBits {}
+  expect exponential(edit tape) fails OutOfBits { is_stuck: false }
 }
 
 test "normal numbers match the plain version's, until the bits run out" (seed: Int) {
@@ -30,7 +30,7 @@ test "normal numbers match the plain version's, until the bits run out" (seed: I
     expect normal(edit tape).binary() == expected and tape.position == coins.used
   }
 
-  expect normal(edit tape) fails OutOfBits {}
+  expect normal(edit tape) fails OutOfBits { is_stuck: false }
 }
 
 test "an exponential number passes one half with chance e^-½" {

@@ -4,10 +4,16 @@ part proofs/tape
 
 import ./binary { bit_at, bits_in, number_of }
 
-pub data OutOfBits {}
+pub data OutOfBits { is_stuck: Bool = false }
 
 OutOfBits is Shown {
-  fn text(self) -> Text { "the random bits have run out" }
+  fn text(self) -> Text {
+    if @is_stuck {
+      "the source of random bits is stuck, and keeps giving the same byte"
+    } else {
+      "the random bits have run out"
+    }
+  }
 }
 
 // One load of eight bytes has this many bits, wherever in its first byte they start.

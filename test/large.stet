@@ -3,15 +3,14 @@
 
 import big { Integer }
 import exactrandom {
-  OutOfBits, Ratio, Sample, Scale, Source, bits_from, bits_of, draw_floats, normal, normal_within,
+  OutOfBits, Ratio, Sample, Scale, Source, bits_from, bits_of, draw_floats, exponential, normal,
+  normal_within,
 }
 import random
 
-const time_limit = 10s
-
 data TooSlow {}
 
-fn is_quick<E>(name: Str, call: fn() fails E) -> Bool fails E {
+fn is_quick<E>(name: Str, call: fn() fails E, time_limit: Duration = 10s) -> Bool fails E {
   start = Clock.monotonic()
   call()
   elapsed = Clock.monotonic() - start
@@ -132,10 +131,36 @@ fn finish_many_lists() {
   for limit in 0..lists { _ = draw_floats(edit bits, :normal, 5, above: Ratio(limit)) }
 }
 
+data Broken { byte: u8, is_trickle: Bool }
+
+Broken is Source {
+  fn next_bytes(edit self, wanted: Size) -> List<u8> {
+    List.filled(if @is_trickle { 1 } else { wanted }, @byte)
+  }
+}
+
+type StuckCall = normal | list | comparison | exponential
+
+fn find_it_stuck(call: StuckCall, is_trickle: Bool) {
+  var bits = bits_from(Broken { byte: if call is :exponential { 255 } else { 0 }, is_trickle })
+  var twins = bits_of([0b01_01_0000])
+  var x = exponential(edit twins), y = exponential(edit twins)
+  match call {
+    :normal => _ = normal(edit bits)
+    :list => _ = draw_floats(edit bits, :normal, 10)
+    :comparison => _ = x.is_less_than(edit bits, edit y)
+    :exponential => _ = exponential(edit bits)
+  } catch OutOfBits { is_stuck: true } {
+    return
+  }
+
+  panic("a stuck source gave an answer")
+}
+
 fn thirds() -> Scale { Scale(Ratio(1, 3), offset: Ratio(1, 7)) }
 
 fn main() {
-  verdicts = [
+  var verdicts: List<Bool> = [
     is_quick("topping up a large supply", top_up_a_large_supply),
     is_quick("reading a long sample", read_a_long_sample),
     is_quick("a long sample's bounds", bound_a_long_sample),
@@ -150,6 +175,11 @@ fn main() {
     is_quick("a long list that keeps running out", keep_repeating_a_long_list),
     is_quick("finishing many lists", finish_many_lists),
   ]
+
+  for call in StuckCall.all {
+    verdicts.push(is_quick("a stuck {call}", () => find_it_stuck(call, is_trickle: false), 1s))
+    verdicts.push(is_quick("a byte at a time", () => find_it_stuck(call, is_trickle: true), 5s))
+  }
 
   if verdicts.has(false) { fail TooSlow {} }
 }

@@ -82,7 +82,7 @@ test "two scaled samples are ordered as soon as every continuation agrees" (seed
 test "a sample that follows one third for as long as the bits last gets no answer" {
   var bits = bits_of([u8(0b0_1_101010)] + List.filled(100, u8(0b1010_1010)))
   var x = exponential(edit bits)
-  expect x.is_above(edit bits, Ratio(1, 3)) fails exactrandom.OutOfBits {}
+  expect x.is_above(edit bits, Ratio(1, 3)) fails exactrandom.OutOfBits { is_stuck: false }
   bits.feed([0b1100_0000])
   expect x.is_above(edit bits, Ratio(1, 3)) and x.digit_count() == 809
 }
@@ -90,7 +90,7 @@ test "a sample that follows one third for as long as the bits last gets no answe
 test "two samples with the same digits for as long as the bits last get no answer" {
   var bits = bits_of([u8(0b01_01_0000)] + List.filled(100, u8(0b1100_1111)))
   var x = exponential(edit bits), y = exponential(edit bits)
-  expect x.is_less_than(edit bits, edit y) fails exactrandom.OutOfBits {}
+  expect x.is_less_than(edit bits, edit y) fails exactrandom.OutOfBits { is_stuck: false }
   bits.feed([0b0100_0000])
   expect x.is_less_than(edit bits, edit y)
 }

@@ -114,7 +114,9 @@ test "however calls are mixed, each bit goes to one of them, and no draw is give
         bits.feed(bytes)
         for i in 0..8 * bytes.size { model.unused.push((bytes[i / 8] >> (7 - i % 8)) & 1) }
       }
-      1 if model.unused.is_empty() => expect x.digit(edit bits, x.digit_count()) fails OutOfBits {}
+      1 if model.unused.is_empty() => expect x.digit(edit bits, x.digit_count()) fails OutOfBits {
+        is_stuck: false,
+      }
       1 => {
         expect x.digit(edit bits, x.digit_count()) == model.unused.remove(0)
         model.used += 1

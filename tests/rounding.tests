@@ -123,7 +123,7 @@ test "a decimal has a digit before its point, and zero has no sign" {
   expect x.to_decimal(edit bits, 0) == "0" and x.to_decimal(edit bits, 0, :floor) == "-1"
   expect x.to_decimal(edit bits, 1) == "0.0" and x.to_decimal(edit bits, 3) == "-0.016"
   expect x.to_decimal(edit bits, 5) == "-0.01563"
-  expect x.to_decimal(edit bits, 1 << 56) fails OutOfBits {}
+  expect x.to_decimal(edit bits, 1 << 56) fails OutOfBits { is_stuck: false }
 }
 
 // The exact value of a positive F64. Infinity counts as 2^1024.

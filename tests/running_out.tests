@@ -158,3 +158,20 @@ test "every call reports a stuck source where it would have run out, and keeps j
     expect broken.answer(later) == starved.answer(later) and broken.state() == starved.state()
   }
 }
+
+data Spent {}
+
+Spent is Source {
+  fn next_bytes(edit self, _wanted: Size) -> List<u8> fails exactrandom.OutOfBits {
+    fail exactrandom.OutOfBits {}
+  }
+}
+
+fn sign_of_normal(edit bits: Bits<Spent>) -> Bool fails exactrandom.OutOfBits {
+  normal(edit bits).is_negative()
+}
+
+test "a caller that knows nothing of stuck sources can still make an OutOfBits, and list only it" {
+  var bits = bits_from(Spent {})
+  expect sign_of_normal(edit bits) fails exactrandom.OutOfBits { is_stuck: false }
+}

@@ -54,7 +54,7 @@ test "a source's failure reaches the caller, and the list then goes on" {
 
 test "the largest count runs out of bits, and not of memory" {
   var bits = bits_of(random.new(1).bytes(10_000))
-  expect draw_floats(edit bits, :normal, 1 << 56) fails OutOfBits {}
+  expect draw_floats(edit bits, :normal, 1 << 56) fails OutOfBits { is_stuck: false }
 }
 
 fn exponential_float(edit bits: Bits<NoSource>, is_listed: Bool) -> F64 {
@@ -67,7 +67,7 @@ test "a list doesn't finish a single draw that ran out, and nor does one finish 
   third = [u8(0b01_101010)] + List.filled(6, u8(0xaa))
   is_listed = each(true, false)
   var bits = bits_of([0xff])
-  expect exponential_float(edit bits, is_listed) fails OutOfBits {}
+  expect exponential_float(edit bits, is_listed) fails OutOfBits { is_stuck: false }
   bits.feed(third + third)
   expect exponential_float(edit bits, not is_listed) == 1.0 / 3.0
   expect exponential_float(edit bits, is_listed) == 13.0 / 3.0
