@@ -233,3 +233,11 @@ test "a source is stuck just when its own last 4,096 bytes since any report are 
     expect bits.source.asked == asked and bits.tape.bytes == held
   }
 }
+
+test "repeating a draw from a stuck source holds just one more refill each time" {
+  var bits = bits_from(Broken { byte: each(u8(0), u8(255)) })
+  for reports in 1..=20 {
+    expect is_called_stuck(() => { _ = normal(edit bits) })
+    expect bits.source.given == 4096 * reports
+  }
+}
