@@ -45,7 +45,8 @@
   one `random.Rng` give the same samples.
 - Each byte is used from its highest bit down. A `Source` is asked for 4,096 bytes at a time, once
   those that are held aren't enough. Only a draw that has already taken more than that asks for
-  more. `used()` counts only the bits that calls have consumed.
+  more, and never of a source that has been reported as stuck, so that each retry adds only that
+  much memory. `used()` counts only the bits that calls have consumed.
 - A source that returns no bytes, or fails, doesn't interrupt the count of bytes that are the same.
   A run that's over by the end of a list isn't reported, however long it was, and nor is one while
   calls still get their answers from the bits that are held.

@@ -43,6 +43,7 @@ pub unique type Bits<S: Source + Owned> {
   source: S,
   // It counts what the source has given since it was last reported as stuck.
   streak: Streak = Streak(),
+  was_ever_stuck: Bool = false,
   tape: Tape,
   dropped: Int = 0,
   unfinished: Unfinished = Unfinished(),
@@ -193,10 +194,12 @@ fn Bits.refill(edit self, wanted: Size) {
 
   if @streak.is_stuck() {
     @streak = Streak()
+    @was_ever_stuck = true
     fail OutOfBits { is_stuck: true }
   }
 
-  bytes = @source.next_bytes(wanted)
+  // A long draw wants to double its bits, which a caller who retries a stuck source can't afford.
+  bytes = @source.next_bytes(if @was_ever_stuck { min_refill_bytes } else { wanted })
   if bytes.is_empty() { fail OutOfBits {} }
   @streak.count(bytes)
   @feed(bytes)
