@@ -67,7 +67,32 @@ fn check_undoing() {
   if x.bounds() != y.bounds() or bits.used() != whole.used() { fail Problem.wrong_answer }
 }
 
+type Number = zero | ratio | float
+
+// It's about 1 or -1, so that a long chain still ends in a finite float.
+fn Number.any(self, edit rng: random.Rng) -> Ratio {
+  sign = if rng.chance(0.5) { 1 } else { -1 }
+  match self {
+    :zero => Ratio(0)
+    :ratio => Ratio(sign * (1_000_000 + rng.below(10_000)), 1_000_000 + rng.below(10_000))
+    :float => Ratio.from_float(F64(sign) * (0.995 + rng.float() / 100.0))
+  }
+}
+
+fn check_generated_chains() {
+  var rng = random.new(1)
+  for factor in [Number.ratio, :float] {
+    for offset in Number.all {
+      name = "{factor} factors and {offset} offsets"
+      steps = List.filled_by(6000, _ => Scale(factor.any(edit rng), offset.any(edit rng)))
+      outcomes = Way.all.map(way => outcome(name, steps, way))
+      if outcomes.any(other => other != outcomes[0]) { fail Problem.wrong_answer }
+    }
+  }
+}
+
 fn main() {
+  check_generated_chains()
   (daily, cent) = (Ratio(7301, 7300), Ratio(1, 100))
   check("interest", List.filled(18_250, Scale(daily)), (8.412297097374228, 58))
   check("deposits", List.filled(18_250, Scale(daily, cent)), (824.5821019943938, 52))
