@@ -33,6 +33,7 @@
 14. If I recover from running out as README.md says, my samples follow their curve exactly. No
     example whose bits could run out draws and rounds on one line.
 15. A source that's stuck on one byte is reported, and that loses no bit and cuts off no tail.
+16. A chain of scales is exact, and is the same scale however I arrived at it.
 
 ## Other rules
 - An endless run of 0s, or of 1s, isn't a continuation. So a sample lies strictly between its
@@ -72,6 +73,8 @@
 - A call for a list costs about 15 ns, which the owner has settled is fine. Apart from that, a list
   takes at most a tenth more time and memory than the loop. Its count has no limit, and its memory
   grows only as floats are drawn.
+- A chain of 18,250 scales such as 7301/7300, with or without offsets, takes five seconds at most,
+  whichever side each is joined on, and also if each is applied to the sample.
 - A zero denominator, a scale factor of zero, an infinity and a NaN fail with `BadNumber`. A negative
   factor is allowed.
 - Floats underflow and overflow as IEEE 754 says: to a signed zero, and to an infinity or, toward

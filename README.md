@@ -244,6 +244,8 @@ bench/main.stet measured these on one core of an AMD EPYC, including the generat
 
 Ten million normals from `draw_floats` take 0.9 seconds and 80 MB, as they do from a loop. bench/lists.stet compares the two: the call is within 5% of the loop, and a fifth to a third quicker with limits. Each call also costs about 15 ns, which only shows in a list of a few floats.
 
+Joining a short scale to a long one takes time in proportion to the long one's digits, on either side. So a factor of 7301/7300 compounds 18,250 times in half a second, or in 0.7 with an offset at each step.
+
 `refine` draws a billion digits in under a second. Drawing n digits one at a time, as a comparison does while it's tied, takes time in proportion to n²: a third of a second for 300,000. So to read many with `digit`, call `refine` first. A draw starts over each time that it runs out, so one that's rigged to be very long, and is fed a byte at a time, is quadratic too.
 
 ## What's proved
@@ -269,7 +271,7 @@ proved.stet says what the claims' words mean for a caller, and `stet prove --lis
 
 ## What's checked at run time
 Each of these panics if it's broken.
-- That a common factor divides exactly, whenever big integers are put in their lowest terms. `big`'s gcd isn't proved.
+- That a common factor divides exactly, whenever big integers are put in their lowest terms. `big`'s gcd isn't proved, and nor is its count of a number's twos.
 - That a repeated draw uses all the bits that it had kept.
 - The indexes, sums and ranges that aren't proved.
 
@@ -282,8 +284,8 @@ Each of these panics if it's broken.
 - **That a comparison or a rounding draws no digit more than it needs.** Big-integer arithmetic confirms that one fewer wouldn't have done, even for a `TooLarge`.
 - **That running out and repeating a call changes no answer,** and that the calls in between get fair bits. That's tried on every pair of bytes, and against plain models of mixed calls, with lists among them.
 - **That every kind of call passes on the report of a stuck source,** that its repeat reads on, and that no other source is called stuck.
-- That ratios and scales are in their lowest terms, which is what makes two ways of writing a range the same draw or list.
+- That ratios and scales are in their lowest terms, which is what makes two ways of writing a range the same draw or list. Generated chains of scales are joined in any order, and compared with plain fractions.
 - What `used()` counts, how samples and ratios print, and a decimal's leading zeros and unsigned zero.
 - That an unscaled sample takes two words, even if it's from an everyday range or has been rounded to a float.
 - That this page's examples print what they say, that its recovery gives the floats that the same bytes would all at once, and that its two purposes keep their tails.
-- How far ahead a `Source` is read, and that calls stay quick on millions of digits or bytes, with 200,000 ranges or 100,000 lists unfinished, or on a long list that keeps running out.
+- How far ahead a `Source` is read, and that calls stay quick on millions of digits or bytes, with 200,000 ranges or 100,000 lists unfinished, on a long list that keeps running out, on a stuck source, or on a chain of 18,250 scales.

@@ -35,6 +35,7 @@ pub fn Scale.new(factor: Ratio, offset: Ratio = zero) -> Scale fails BadNumber {
     factor.top.mul(offset.bottom),
     offset.top.mul(factor.bottom),
     factor.bottom.mul(offset.bottom),
+    common: factor.bottom.gcd(offset.bottom),
   )
 }
 
@@ -60,25 +61,30 @@ pub fn Scale.then(self, next: Scale) -> Scale {
   claim result.joins(self, next)
 
   (inner, outer) = (@shared, next.shared)
+  (inner_bottom, outer_bottom) = (inner.denominator(), outer.denominator())
+  offset = outer.factor.mul(inner.offset).add(outer.offset.mul(inner_bottom))
+
+  // Both are in their lowest terms, so only what one's factor shares with the other's denominator
+  // can cancel. A gcd is quick if either number is short, and in a chain one scale's always are.
+  crossed = outer.factor.gcd(inner_bottom).mul(inner.factor.gcd(outer_bottom))
   Scale.reduced(
     outer.factor.mul(inner.factor),
-    outer.factor.mul(inner.offset).add(outer.offset.mul(inner.denominator())),
-    outer.denominator().mul(inner.denominator()),
+    offset,
+    outer_bottom.mul(inner_bottom),
+    common: crossed.gcd(offset),
   )
 }
 
-fn Scale.reduced(factor: Wide, offset: Wide, denominator: Wide) -> Scale {
+// `common` has to be the gcd of the other three, which callers can find from shorter numbers.
+fn Scale.reduced(factor: Wide, offset: Wide, denominator: Wide, common: Wide) -> Scale {
   claim result.factor().top * denominator.value() == factor.value() * result.factor().bottom
   claim result.offset().top * denominator.value() == offset.value() * result.offset().bottom
 
-  // The denominator goes first, since its odd part is usually short, which makes both gcds quick.
-  common = denominator.gcd(factor).gcd(offset)
-  lowest = denominator.exact_div(common)
-  shift = lowest.to_big().magnitude.trailing_zeros() else panic("a denominator is never zero")
+  (divisor, shift) = denominator.exact_div(common).split_twos()
   affine = Affine {
     factor: factor.exact_div(common),
     offset: offset.exact_div(common),
-    divisor: lowest.exact_div(Wide(1).shl(shift)),
+    divisor,
     shift,
   }
 

@@ -170,9 +170,20 @@ pub inline fn Wide.floor_div(self, divisor: Wide) -> Wide {
 pub fn Wide.exact_div(self, factor: Wide) -> Wide {
   claim result.value() * factor.value() == @value()
 
+  if factor is :small(1) { return self }
   quotient = @floor_div(factor)
   if quotient.mul(factor) != self { panic("a common factor divides exactly") }
   quotient
+}
+
+// Its odd part, and how many times 2 divides it. big's count of those isn't proved, so this checks.
+pub fn Wide.split_twos(self) -> (Wide, Size) {
+  claim result.0.value() * (1 << result.1) == @value()
+
+  twos = @to_big().magnitude.trailing_zeros() else panic("zero has no odd part")
+  odd = @shr(twos)
+  if odd.shl(twos) != self { panic("a common factor divides exactly") }
+  (odd, twos)
 }
 
 // The greatest common divisor, which is never negative. Unlike the others, it always uses the heap.

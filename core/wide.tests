@@ -18,6 +18,11 @@ test "operations on one number agree with big integers" {
     expect wide.is_zero() == n.is_zero() and wide.is_negative() == n.negative
     expect wide.bit_width() == n.magnitude.bit_length()
     expect wide.negated() == Wide.from_big(n.neg())
+    if not n.is_zero() {
+      (odd, twos) = wide.split_twos()
+      expect odd.abs().has_bit(0) and odd.shl(twos) == wide
+    }
+
     for count in [0, 1, 63, 64, 126, 127, 128, 300] {
       expect wide.shl(count) == Wide.from_big(n.shl(count))
       expect wide.shr(count) == Wide.from_big(n.shr(count))
