@@ -246,7 +246,7 @@ Ten million normals from `draw_floats` take 0.9 seconds and 80 MB, as they do fr
 
 Joining a short scale to a long one takes time in proportion to the long one's digits, on either side. So a factor of 7301/7300 compounds 18,250 times in half a second, or in 0.7 with an offset at each step.
 
-`refine` draws a billion digits in under a second. Drawing n digits one at a time, as a comparison does while it's tied, takes time in proportion to n²: a third of a second for 300,000. So to read many with `digit`, call `refine` first. A draw starts over each time that it runs out, so one that's rigged to be very long, and is fed a byte at a time, is quadratic too.
+`refine` draws a billion digits in under a second. Drawing n digits one at a time, as a comparison does while it's tied, takes time in proportion to n²: a third of a second for 300,000. So to read many with `digit`, call `refine` first. A draw starts over each time that it runs out, so one that's rigged to be very long, and is fed a byte at a time, is quadratic too. Zeros or ones are reported as stuck within half a second even then. But a few other bytes keep a draw from a range tied, as 129 does an exponential between 0 and 1/3. That's reported in 1.3 seconds, and would take many minutes if they came one at a time.
 
 ## What's proved
 The proofs cover how your bits are shared among calls, and what's done with a sample once it's drawn, including the fast paths. **The samplers, which turn bits into a new sample, are mostly only tested.** So it isn't proved that samples follow their curve, or that a draw depends on just the bits that it takes.
@@ -255,7 +255,7 @@ The claims are about calls that return or fail, and don't rule out a panic or an
 
 - **Digits stay, and new ones are your bits.** Each call on a sample keeps its sign, its integer part and its digits, even if it fails. Each bit that it takes becomes the sample's next digit, in order, or in `is_less_than` the next digit of one of the two. It adds no other digits. `refine` and `digit` fail only if too few bits are left.
 - **No bit is made up, lost or given to two calls.** That's proved of the `Bits` itself. It holds just the bytes from `bits_of`, `feed` and your `Source`, in the order that they came. Calls take bits from the front, and each bit is taken once.
-- **A stuck source isn't asked again.** When the `Bits` goes for more bytes, it fails as stuck and leaves the source alone if the last 4,096 that it gave are the same. It counts just the source's bytes, and starts again after each report. What's said here of a call that fails or runs out covers this failure too, so it loses no bit.
+- **A stuck source isn't asked again.** That's proved of the one step that asks a `Source` for bytes. It counts just what the source gives, and `feed` leaves the count alone. If the last 4,096 are the same, it fails as stuck, leaves the source as it was and starts the count again. That no other code touches the count is only tested. What's said here of a call that fails or runs out covers this failure too, so it loses no bit.
 - **A draw that runs out keeps its bits to itself.** It keeps all that were left, and only the next of the same draw gets them, whether it's plain or from a range. That call runs the sampler on those bits, and then on new ones.
 - **A sample from a range lies inside it.** So do its bounds, and every continuation is strictly between your limits, once it's scaled.
 - **A range is refused for just the three reasons above,** with the first that applies, and your `Bits` is then unchanged.
