@@ -241,3 +241,26 @@ test "repeating a draw from a stuck source holds just one more refill each time"
     expect bits.source.given == 4096 * reports
   }
 }
+
+test "a source that gives nothing for a while is still counted, and bytes that are fed aren't" {
+  var bits = bits_from(Recording { lists: [ones(2048), [], ones(2048), [64]] })
+  expect exponential(edit bits) fails OutOfBits { is_stuck: false }
+  bits.feed([255])
+  expect exponential(edit bits) fails OutOfBits { is_stuck: true }
+  expect exponential(edit bits).bounds() == half_above(16_388) and bits.used() == 32_778
+}
+
+test "a long run that's over by the end of what the source gave isn't reported" {
+  var bits = bits_from(Recording { lists: [ones(5000) + [64]] })
+  expect exponential(edit bits).bounds() == half_above(20_000) and bits.used() == 40_002
+}
+
+test "a list that meets a stuck source keeps its floats, and its draw reads on" {
+  // These are just the bits that draw and round a third.
+  third: List<u8> = [106, 170, 170, 170, 170, 170, 170]
+  var bits = bits_from(Recording { lists: [third + ones(4096), third] })
+  expect draw_floats(edit bits, :exponential, 2) fails OutOfBits { is_stuck: true }
+  expect bits.used() == 56
+  expect draw_floats(edit bits, :exponential, 2) == [0.3333333333333333, 16384.333333333332]
+  expect bits.used() == 32_864
+}

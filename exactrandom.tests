@@ -60,3 +60,29 @@ test "so do samples that have been compared and rounded to floats" {
   expect memory.memory_size(samples) is some(size)
     and size == memory.memory_size(List.filled(2000, u64(0)))
 }
+
+fn message_of<E: Shown>(call: fn() fails E) -> Text {
+  call() catch e { return "{e}" }
+  panic("it wasn't refused")
+}
+
+test "each refusal says why" {
+  var bits = bits_from(random.new(2027))
+  expect message_of(() => { _ = Ratio(1, 0) }) == "a ratio's denominator can't be zero"
+  expect message_of(() => { _ = Ratio.from_float(F64.nan()) })
+    == "an infinity or a NaN isn't a ratio"
+  expect message_of(() => { _ = Scale(Ratio(0)) }) == "a sample can't be scaled by zero"
+  expect message_of(() => {
+    _ = normal_within(edit bits, above: Ratio(3), below: Ratio(2))
+  }) == "a range's lower limit has to be below its upper limit"
+
+  expect message_of(() => { _ = exponential_within(edit bits, below: Ratio(0)) })
+    == "the curve has no chance of being in the range"
+  expect message_of(() => {
+    _ = normal_within(edit bits, above: Ratio(1_000_000_000_001))
+  }) == "all of the range is more than 10^12 from zero, in the curve's own units"
+
+  var far = normal(edit bits).scaled(Scale.from_floats(1.0, offset: 1e300))
+  expect message_of(() => { _ = far.to_int(edit bits) })
+    == "the rounded sample doesn't fit in an Int"
+}

@@ -42,3 +42,9 @@ test "an open end cuts nothing off" {
   expect exponential_within(edit bits, above: Ratio(1_000_000_000_000)).integer_part()
     == 1_000_000_004_000
 }
+
+test "a range with neither limit isn't a plain draw" {
+  var bits = bits_from(random.new(2027)), plain = bits_from(random.new(2027))
+  expect normal_within(edit bits).to_float(edit bits) == -0.3812832705884366 and bits.used() == 60
+  expect normal(edit plain).to_float(edit plain) == 0.6906416352942183
+}

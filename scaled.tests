@@ -28,3 +28,13 @@ test "a sample that's sure to be too large for an Int needs no bits to say so" {
   var x = one_and_a_half().scaled(Scale.from_floats(each(1e300, -1e300))), bits = bits_of([])
   expect x.to_int(edit bits) fails TooLarge {}
 }
+
+test "each rounding of a scaled sample takes just the digits that it needs, worked by hand" {
+  var bits = bits_of([235])
+  var x = exponential(edit bits).scaled(Scale(Ratio(-1, 3), offset: Ratio(1, 10)))
+  expect x.to_int(edit bits, :floor) == -1 and x.to_int(edit bits, :ceiling) == 0
+  expect bits.used() == 5
+  expect x.to_int(edit bits) == 0 and bits.used() == 6
+  expect x.to_decimal(edit bits, 1) == "-0.5" and bits.used() == 8
+  expect x.bounds() == (Ratio(-29, 60), Ratio(-37, 80))
+}

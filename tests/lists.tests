@@ -53,6 +53,21 @@ test "floats may land on a limit" {
   expect bits.used() == 55
 }
 
+test "floats that overflow are infinite, or the largest float if they're rounded toward zero" {
+  var bits = seeded()
+  scale = Scale.from_floats(1e308).then(Scale(Ratio(1_000_000)))
+  (mode, most) = each((Round.half_even, F64.infinity()), (Round.down, F64.max_value()))
+  expect draw_floats(edit bits, :normal, 3, scale, mode: mode) == [most, -most, most]
+  expect bits.used() == 44
+}
+
+test "floats that underflow are zeros that keep their signs" {
+  var bits = seeded()
+  scale = Scale.from_floats(5e-324).then(Scale(Ratio(1, 1000)))
+  expect draw_floats(edit bits, :normal, 3, scale).map(zero => zero.bits()) == [0, 0, 1 << 63]
+  expect bits.used() == 31
+}
+
 test "a count of 0 gives an empty list, and takes no bits" {
   var bits = bits_of(List.filled(each(0, 100), u8(0x5a)))
   expect draw_floats(edit bits, each(Curve.all), 0).is_empty()
