@@ -8,8 +8,9 @@ import random
 import ./core/batch as batches { Batch, Progress, Stage }
 import ./core/binary { bits_in }
 import ./core/compare
+import ./core/curve as curves
 import ./core/digits { Digits }
-import ./core/draw as draws
+import ./core/draw as draws { Draw }
 import ./core/floats { Format }
 import ./core/fraction
 import ./core/pair { Pair }
@@ -20,7 +21,7 @@ import ./core/rounding
 import ./core/scale as scales { affine_of, unscaled }
 import ./core/streak { Streak, ends_stuck }
 import ./core/tape as tapes { Tape }
-import ./core/unfinished { Draw, Unfinished }
+import ./core/unfinished { Unfinished }
 import ./core/wide { Wide }
 
 // An exact fraction of any size: `Ratio(4)`, `Ratio(1, 3)`, `Ratio.from_float(x)` or

@@ -3,7 +3,7 @@
 part of exactrandom
 
 // `:exponential`, with mean 1, or `:normal`, with mean 0 and standard deviation 1.
-pub type Curve = draws.Curve
+pub type Curve = curves.Curve
 
 const min_list_room = 256
 

@@ -3,10 +3,10 @@
 part proofs/batch
 
 import ./digits { Digits }
+import ./draw { Draw }
 import ./floats { surely_rounds_to }
 import ./scale { Affine }
 import ./tape as tapes { Tape }
-import ./unfinished { Draw }
 
 // Each of its floats is drawn, scaled and rounded in the same way.
 pub data Batch { draw: Draw, affine: Affine, mode: Round, count: Size }

@@ -5,8 +5,8 @@
 // when a new exponential number is above g. That takes only a comparison.
 
 import ./arithmetic { multiplying_keeps_order }
+import ./curve as curves { Curve }
 import ./digits { Digits }
-import ./draw { Curve }
 import ./fraction { Fraction }
 import ./limit { Limit }
 import ./scale { Interval, unscaled }

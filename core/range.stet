@@ -3,8 +3,8 @@
 part proofs/range
 
 import ./arithmetic { multiplying_keeps_order }
+import ./curve as curves { Curve }
 import ./digits { Digits }
-import ./draw { Curve }
 import ./fraction { Fraction }
 import ./limit { Limit }
 import ./proposal { Proposal }
