@@ -67,7 +67,7 @@ spec fn Bits.left(self) -> Int { @supplied().size - @taken() }
 spec fn Bits.is_unused(self) -> Bool {
   @taken() == 0
     and (every draw: Draw { @unfinished.kept_by(draw) == [] })
-    and every batch: Batch { @unfinished.dealt_to(batch) == [] }
+    and every request: ListRequest { @unfinished.dealt_to_list(request) == [] }
 }
 
 // Takes bits from a source, which is read a few thousand bytes ahead. A generator that the caller

@@ -5,7 +5,6 @@ pub module
 part bits, lists, ranges, scaled
 
 import random
-import ./core/batch as batches { Batch, Progress, Stage }
 import ./core/binary { bits_in }
 import ./core/compare
 import ./core/curve as curves
@@ -13,6 +12,7 @@ import ./core/digits { Digits }
 import ./core/draw as draws { Draw }
 import ./core/floats { Format }
 import ./core/fraction
+import ./core/list_request { ListRequest, Progress, Stage }
 import ./core/pair { Pair }
 import ./core/quick
 import ./core/range { Range, is_between }

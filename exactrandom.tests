@@ -35,7 +35,7 @@ fn bytes_from(script: Str) -> List<u8> {
   bytes
 }
 
-test "bits that are stuck give no sample" {
+test "fixed bytes of all zeros or all ones run out, and give no sample" {
   var bits = bits_of(List.filled(each(0, 1, 5000), each(u8(0), u8(0xff))))
   expect exponential(edit bits) fails OutOfBits { is_stuck: false }
   expect normal(edit bits) fails OutOfBits { is_stuck: false }

@@ -27,7 +27,7 @@ pub fn draw_floats<S: Source + Owned>(
     upper: below,
   }
 
-  spec asked = Batch {
+  spec asked = ListRequest {
     draw: if above is none and below is none { :plain(curve) } else { :within(range_asked) },
     affine: range_asked.affine,
     mode,
@@ -53,49 +53,65 @@ pub fn draw_floats<S: Source + Owned>(
   }
 
   if draw is :within(limits) and limits.refusal() is some(reason) { fail reason }
-  bits.finish_list(Batch { draw, affine, mode, count })
+  bits.finish_list(ListRequest { draw, affine, mode, count })
 }
 
 // The bits that a list has had since the supply was `start`: those that it had taken before it ran
 // out, and then those that were taken.
-spec fn Bits.dealt_to_list<S: Source + Owned>(self, batch: Batch, start: Bits<S>) -> [u8] {
+spec fn Bits.dealt_to_list<S: Source + Owned>(self, request: ListRequest, start: Bits<S>) -> [u8] {
   require @tape.follows(start.tape)
 
-  start.unfinished.dealt_to(batch) + @tape.taken_since(start.tape)
+  start.unfinished.dealt_to_list(request) + @tape.taken_since(start.tape)
 }
 
 // Whether a list has all the bits that it was dealt, and has left every other call's alone.
-spec fn Bits.is_keeping_list<S: Source + Owned>(self, batch: Batch, start: Bits<S>) -> Bool {
+spec fn Bits.is_keeping_list<S: Source + Owned>(
+  self,
+  request: ListRequest,
+  start: Bits<S>,
+) -> Bool {
   @tape.follows(start.tape)
-    and @unfinished.dealt_to(batch) == @dealt_to_list(batch, start)
-    and @unfinished.differs_only_in_list(batch, start.unfinished)
+    and @unfinished.dealt_to_list(request) == @dealt_to_list(request, start)
+    and @unfinished.differs_only_in_list(request, start.unfinished)
 }
 
 // Whether a whole list was made from just the bits that it was dealt, and keeps none of them.
-spec fn Bits.gave_list<S: Source + Owned>(self, list: [F64], batch: Batch, start: Bits<S>) -> Bool {
+spec fn Bits.gave_list<S: Source + Owned>(
+  self,
+  list: [F64],
+  request: ListRequest,
+  start: Bits<S>,
+) -> Bool {
   @tape.follows(start.tape)
-    and list.size == batch.count
-    and batch.gives(list, @dealt_to_list(batch, start))
-    and @unfinished.dealt_to(batch) == []
-    and @unfinished.differs_only_in_list(batch, start.unfinished)
+    and list.size == request.count
+    and request.gives(list, @dealt_to_list(request, start))
+    and @unfinished.dealt_to_list(request) == []
+    and @unfinished.differs_only_in_list(request, start.unfinished)
 }
 
 // A list that runs out keeps all that it has drawn, for the same reasons as a single draw does.
-fn Bits.finish_list(edit self, batch: Batch) -> List<F64> {
-  claim if succeeds { @gave_list(result, batch, old self) }
-  claim if fails { batch.count > 0 and @is_keeping_list(batch, old self) }
+fn Bits.finish_list(edit self, request: ListRequest) -> List<F64> {
+  claim if succeeds { @gave_list(result, request, old self) }
+  claim if fails { request.count > 0 and @is_keeping_list(request, old self) }
 
-  Progress { floats: drawn, kept, sample, dealt } = @unfinished.resume(batch)
+  Progress { floats: drawn, kept, sample, dealt } = @unfinished.resume(request)
   var list = drawn, unrounded = sample
 
   // A single draw may be unfinished too. Either would be biased if it finished the other's draw.
-  set_aside = @unfinished.exchange(batch.draw, kept)
-  spec first = @stage(batch, list, unrounded)
-  @fill(batch, edit list, edit unrounded) catch e {
-    proof batches.advancing(batch, first, @stage(batch, list, unrounded), dealt, @tape, old @tape)
-    own = @unfinished.exchange(batch.draw, set_aside)
+  set_aside = @unfinished.exchange(request.draw, kept)
+  spec first = @stage(request, list, unrounded)
+  @fill(request, edit list, edit unrounded) catch e {
+    proof list_request.advancing(
+      request,
+      first,
+      @stage(request, list, unrounded),
+      dealt,
+      @tape,
+      old @tape,
+    )
+    own = @unfinished.exchange(request.draw, set_aside)
     spec all = dealt + @tape.taken_since(old @tape)
-    @unfinished.suspend(batch, Progress {
+    @unfinished.suspend(request, Progress {
       floats: list,
       kept: own,
       sample: unrounded,
@@ -105,115 +121,127 @@ fn Bits.finish_list(edit self, batch: Batch) -> List<F64> {
     fail e
   }
 
-  proof batches.advancing(batch, first, @stage(batch, list, unrounded), dealt, @tape, old @tape)
-  _ = @unfinished.exchange(batch.draw, set_aside)
+  proof list_request.advancing(
+    request,
+    first,
+    @stage(request, list, unrounded),
+    dealt,
+    @tape,
+    old @tape,
+  )
+  _ = @unfinished.exchange(request.draw, set_aside)
   list
 }
 
 // How far a list has got, while its draw's bits are where a single draw's would be.
-spec fn Bits.stage(self, batch: Batch, list: [F64], sample: Digits?) -> Stage {
-  Stage { floats: list, kept: @unfinished.kept_by(batch.draw), sample }
+spec fn Bits.stage(self, request: ListRequest, list: [F64], sample: Digits?) -> Stage {
+  Stage { floats: list, kept: @unfinished.kept_by(request.draw), sample }
 }
 
 // Whether just the bits that were taken since `start` brought a list from one stage to another.
 spec fn Bits.advanced<S: Source + Owned>(
   self,
-  batch: Batch,
+  request: ListRequest,
   from: Stage,
   to: Stage,
   start: Bits<S>,
 ) -> Bool {
-  batch.advanced(from, to, @tape, start.tape)
-    and batch.has_room(to)
-    and @unfinished.differs_only_in(batch.draw, start.unfinished)
+  request.advanced(from, to, @tape, start.tape)
+    and request.has_room(to)
+    and @unfinished.differs_only_in(request.draw, start.unfinished)
 }
 
 // Finishes rounding any sample that was left, and then draws and rounds the rest.
-fn Bits.fill(edit self, batch: Batch, edit list: List<F64>, edit unrounded: Digits?) {
-  spec first = (old self).stage(batch, old list, old unrounded)
+fn Bits.fill(edit self, request: ListRequest, edit list: List<F64>, edit unrounded: Digits?) {
+  spec first = (old self).stage(request, old list, old unrounded)
 
-  proved require batch.has_room(@stage(batch, list, unrounded))
-  claim @advanced(batch, first, @stage(batch, list, unrounded), old self)
-  claim succeeds == (list.size == batch.count)
+  proved require request.has_room(@stage(request, list, unrounded))
+  claim @advanced(request, first, @stage(request, list, unrounded), old self)
+  claim succeeds == (list.size == request.count)
 
-  is_scaled = batch.affine != unscaled
-  if unrounded.take() is some(x) { @add_rounded(x, batch, is_scaled, edit list, edit unrounded) }
-  while list.size < batch.count {
+  is_scaled = request.affine != unscaled
+  if unrounded.take() is some(x) {
+    @add_rounded(x, request, is_scaled, edit list, edit unrounded)
+  }
+
+  while list.size < request.count {
     // Room is made in steps, since the count may be far more than there are bits for. They end at
     // powers of two, so that a list which keeps running out isn't moved each time.
-    goal = min(max(1 << list.size.bit_width(), min_list_room), batch.count)
+    goal = min(max(1 << list.size.bit_width(), min_list_room), request.count)
     list.reserve_exact(goal - list.size)
 
     // The quickest draw has a loop of its own, since choosing each time would add a tenth to it.
-    if batch.draw is :plain(:exponential) and not is_scaled {
+    if request.draw is :plain(:exponential) and not is_scaled {
       while list.size < goal {
-        invariant unrounded is none and @advanced(batch, first, @stage(batch, list, none), old self)
+        invariant unrounded is none
+          and @advanced(request, first, @stage(request, list, none), old self)
 
-        @add_float(:plain(:exponential), batch, false, edit list, edit unrounded)
+        @add_float(:plain(:exponential), request, false, edit list, edit unrounded)
       }
     } else {
       while list.size < goal {
-        invariant unrounded is none and @advanced(batch, first, @stage(batch, list, none), old self)
+        invariant unrounded is none
+          and @advanced(request, first, @stage(request, list, none), old self)
 
-        @add_float(batch.draw, batch, is_scaled, edit list, edit unrounded)
+        @add_float(request.draw, request, is_scaled, edit list, edit unrounded)
       }
     }
   }
 }
 
-// `draw` and `is_scaled` repeat what `batch` says, so that a loop can give them as constants.
+// `draw` and `is_scaled` repeat what `request` says, so that a loop can give them as constants.
 inline fn Bits.add_float(
   edit self,
   draw: Draw,
-  batch: Batch,
+  request: ListRequest,
   is_scaled: Bool,
   edit list: List<F64>,
   edit unrounded: Digits?,
 ) {
-  spec first = (old self).stage(batch, old list, none)
+  spec first = (old self).stage(request, old list, none)
 
-  proved require list.size < batch.count, unrounded is none
-  proved require identical(draw, batch.draw), is_scaled == (batch.affine != unscaled)
-  claim @advanced(batch, first, @stage(batch, list, unrounded), old self)
+  proved require list.size < request.count, unrounded is none
+  proved require identical(draw, request.draw), is_scaled == (request.affine != unscaled)
+  claim @advanced(request, first, @stage(request, list, unrounded), old self)
   claim list.size == old list.size + Int(succeeds) and (fails or unrounded is none)
 
   x = @sample(draw)
-  prove @advanced(batch, first, @stage(batch, list, x), old self)
-  @add_rounded(x, batch, is_scaled, edit list, edit unrounded)
+  prove @advanced(request, first, @stage(request, list, x), old self)
+  @add_rounded(x, request, is_scaled, edit list, edit unrounded)
 }
 
 // If the bits run out, it leaves the sample in `unrounded`.
 inline fn Bits.add_rounded(
   edit self,
   take x: Digits,
-  batch: Batch,
+  request: ListRequest,
   is_scaled: Bool,
   edit list: List<F64>,
   edit unrounded: Digits?,
 ) {
-  spec first = (old self).stage(batch, old list, old x)
+  spec first = (old self).stage(request, old list, old x)
 
-  proved require batch.has_room(@stage(batch, list, x)),
+  proved require request.has_room(@stage(request, list, x)),
     unrounded is none,
-    is_scaled == (batch.affine != unscaled)
-  claim @advanced(batch, first, @stage(batch, list, unrounded), old self)
+    is_scaled == (request.affine != unscaled)
+  claim @advanced(request, first, @stage(request, list, unrounded), old self)
   claim list.size == old list.size + Int(succeeds) and succeeds == (unrounded is none)
 
   encoded = @run((edit tape) => {
     invariant x.drew(old x, @tape, old @tape) and identical(@unfinished, old @unfinished)
 
     if is_scaled {
-      quick.to_float(edit x, batch.affine, :f64, batch.mode, edit tape)
+      quick.to_float(edit x, request.affine, :f64, request.mode, edit tape)
     } else {
-      quick.unscaled_to_float(edit x, :f64, batch.mode, edit tape)
+      quick.unscaled_to_float(edit x, :f64, request.mode, edit tape)
     }
   }) catch e {
     unrounded = x
     fail e
   }
 
-  prove @advanced(batch, first, @stage(batch, list, x), old self)
-  spec settled = @stage(batch, list, x)
+  prove @advanced(request, first, @stage(request, list, x), old self)
+  spec settled = @stage(request, list, x)
   list.push(F64.from_bits(encoded))
-  proof batches.stepping(batch, settled, @stage(batch, list, none), @tape, @tape)
+  proof list_request.stepping(request, settled, @stage(request, list, none), @tape, @tape)
 }

@@ -1,11 +1,11 @@
 // What the words in the package's claims mean for a caller, and that they aren't empty or loose.
 
 import ./core/arithmetic
-import ./core/batch as batches { Batch }
 import ./core/binary
 import ./core/digits { Digits }
 import ./core/floats { Format }
 import ./core/fraction { Fraction }
+import ./core/list_request { ListRequest }
 import ./core/scale { Scale }
 
 // Each call on a sample claims that it `drew`, which is to extend the sample by the caller's next
@@ -104,48 +104,48 @@ pub proof fn scaling_is_exact(given: Scale, factor: Fraction, offset: Fraction, 
 // No float in a list is a stray: each is the rounding of a number that's strictly within its
 // limits.
 pub proof fn listed_floats_come_from_their_range(
-  batch: Batch,
+  request: ListRequest,
   list: [F64],
   bits: [u8],
   index: Int,
 ) {
-  require batch.gives(list, bits), 0 <= index < list.size
+  require request.gives(list, bits), 0 <= index < list.size
   decreases list.size
-  claim rounds_from_range(batch, list[index])
+  claim rounds_from_range(request, list[index])
 
   prove every cut in 0..=bits.size {
-    if batch.gives(list[..list.size - 1], bits[..cut])
-        and batch.gives_one(list[list.size - 1], bits[cut..]) {
-      rounds_from_range(batch, list[index])
+    if request.gives(list[..list.size - 1], bits[..cut])
+        and request.gives_one(list[list.size - 1], bits[cut..]) {
+      rounds_from_range(request, list[index])
     }
   } by {
     if index < list.size - 1 {
-      listed_floats_come_from_their_range(batch, list[..list.size - 1], bits[..cut], index)
+      listed_floats_come_from_their_range(request, list[..list.size - 1], bits[..cut], index)
     } else {
-      one_float_comes_from_its_range(batch, list[index], bits[cut..])
+      one_float_comes_from_its_range(request, list[index], bits[cut..])
     }
   }
 }
 
-spec fn rounds_from_range(batch: Batch, float: F64) -> Bool {
+spec fn rounds_from_range(request: ListRequest, float: F64) -> Bool {
   any value: Fraction {
-    Format.f64.rounds(batch.affine.at(value), float.bits(), batch.mode)
-      and if batch.draw is :within(range) { range.has(value) } else { true }
+    Format.f64.rounds(request.affine.at(value), float.bits(), request.mode)
+      and if request.draw is :within(range) { range.has(value) } else { true }
   }
 }
 
-proof fn one_float_comes_from_its_range(batch: Batch, float: F64, bits: [u8]) {
-  require batch.gives_one(float, bits)
-  claim rounds_from_range(batch, float)
+proof fn one_float_comes_from_its_range(request: ListRequest, float: F64, bits: [u8]) {
+  require request.gives_one(float, bits)
+  claim rounds_from_range(request, float)
 
-  unfold batch.gives_one(float, bits)
+  unfold request.gives_one(float, bits)
   prove every x: Digits {
-    if batch.samples(x, bits)
-        and floats.surely_rounds_to(x, batch.affine, :f64, float.bits(), batch.mode) {
-      rounds_from_range(batch, float)
+    if request.samples(x, bits)
+        and floats.surely_rounds_to(x, request.affine, :f64, float.bits(), request.mode) {
+      rounds_from_range(request, float)
     }
   } by {
-    unfold batch.samples(x, bits)
+    unfold request.samples(x, bits)
     spec middle = Fraction {
       top: 2 * x.prefix().value() + 1,
       bottom: 2 * (1 << x.count()),
@@ -154,11 +154,13 @@ proof fn one_float_comes_from_its_range(batch: Batch, float: F64, bits: [u8]) {
     the_middle_is_a_continuation(x)
     prove every cut in 0..=bits.size {
       every drawn: Digits {
-        if batch.allows(drawn) and x.extends(drawn, bits[cut..]) { rounds_from_range(batch, float) }
+        if request.allows(drawn) and x.extends(drawn, bits[cut..]) {
+          rounds_from_range(request, float)
+        }
       }
     } by {
       extending_narrows(drawn, x, bits[cut..], middle)
-      if batch.draw is :within(range) { scale.lies_between(range.affine, drawn, middle) }
+      if request.draw is :within(range) { scale.lies_between(range.affine, drawn, middle) }
     }
   }
 }

@@ -30,7 +30,7 @@ test "samples from everyday ranges take two words each, even once they're rounde
     and size == memory.memory_size(List.filled(2000, u64(0)))
 }
 
-test "bits that are stuck give no sample from a tail" {
+test "fixed bytes of all zeros or all ones run out, and give no sample from a tail" {
   var bits = bits_of(List.filled(each(0, 1, 5000), each(u8(0), u8(0xff))))
   expect normal_within(edit bits, above: Ratio(10)) fails OutOfBits { is_stuck: false }
   expect bits.used() == 0

@@ -2,7 +2,7 @@ import random
 import ./chances { chance_of }
 import ./plain { Coins }
 
-// Random bytes with stretches that are stuck at 0 or 1, which give long ties and far tails.
+// Random bytes with long runs of 0s or 1s, which give long ties and far tails.
 fn rough_bytes(seed: Int) -> List<u8> {
   var rng = random.new(seed), bytes = List<u8>()
   for _ in 0..4 {

@@ -21,8 +21,8 @@ fn any_affine(edit rng: random.Rng) -> Affine {
 }
 
 fn any_tape(edit rng: random.Rng) -> Tape {
-  stuck = List.filled(rng.below(2) * rng.below(12), u8(255 * rng.below(2)))
-  Tape.new(stuck + rng.bytes(200))
+  repeated = List.filled(rng.below(2) * rng.below(12), u8(255 * rng.below(2)))
+  Tape.new(repeated + rng.bytes(200))
 }
 
 data Run { x: Digits, y: Digits, tape: Tape }

@@ -1,7 +1,7 @@
 // What each draw and each list is keeping because it ran out.
 
-import ./batch as batches { Batch, Progress }
 import ./draw { Draw }
+import ./list_request { ListRequest, Progress }
 import ./range { Range }
 import ./tape as tapes { Tape }
 
@@ -11,16 +11,16 @@ pub type Unfinished {
   // A range is only here while it has some bits.
   ranges: Map<Range, Tape>,
   // So is a list.
-  lists: Map<Batch, Progress>,
+  lists: Map<ListRequest, Progress>,
   // How many bits the draws have between them, including those that are part of a list.
   pub readonly total: Int,
 }
   // What a list is keeping is what its own bits have led to.
-  claim every batch, progress in @lists { batch.reaches(progress.stage(), progress.dealt) }
+  claim every request, progress in @lists { request.reaches(progress.stage(), progress.dealt) }
 
 pub fn Unfinished.new() -> Unfinished {
   claim every draw: Draw { result.kept_by(draw) == [] }
-  claim every batch: Batch { result.dealt_to(batch) == [] }
+  claim every request: ListRequest { result.dealt_to_list(request) == [] }
 
   Unfinished { plain: [Tape.new([]), Tape.new([])], ranges: Map(), lists: Map(), total: 0 }
 }
@@ -33,8 +33,8 @@ pub spec fn Unfinished.kept_by(self, draw: Draw) -> [u8] {
 }
 
 // Every bit that a list has taken, if it's unfinished.
-pub spec fn Unfinished.dealt_to(self, batch: Batch) -> [u8] {
-  if @lists.get(batch) is some(progress) { progress.dealt } else { [] }
+pub spec fn Unfinished.dealt_to_list(self, request: ListRequest) -> [u8] {
+  if @lists.get(request) is some(progress) { progress.dealt } else { [] }
 }
 
 // Whether every draw but this one, and every list, has what it had earlier.
@@ -44,9 +44,13 @@ pub spec fn Unfinished.differs_only_in(self, draw: Draw, earlier: Unfinished) ->
 }
 
 // Whether every list but this one, and every draw, has what it had earlier.
-pub spec fn Unfinished.differs_only_in_list(self, batch: Batch, earlier: Unfinished) -> Bool {
-  (every draw: Draw { @kept_by(draw) == earlier.kept_by(draw) }) and every other: Batch {
-    other == batch or identical(@lists.get(other), earlier.lists.get(other))
+pub spec fn Unfinished.differs_only_in_list(
+  self,
+  request: ListRequest,
+  earlier: Unfinished,
+) -> Bool {
+  (every draw: Draw { @kept_by(draw) == earlier.kept_by(draw) }) and every other: ListRequest {
+    other == request or identical(@lists.get(other), earlier.lists.get(other))
   }
 }
 
@@ -91,18 +95,19 @@ pub fn Unfinished.exchange(edit self, draw: Draw, take tape: Tape) -> Tape {
 }
 
 // Hands over what a list was keeping, which is nothing unless it ran out.
-pub fn Unfinished.resume(edit self, batch: Batch) -> Progress {
-  claim result.dealt == (old self).dealt_to(batch) and batch.reaches(result.stage(), result.dealt)
-  claim @dealt_to(batch) == [] and @differs_only_in_list(batch, old self)
+pub fn Unfinished.resume(edit self, request: ListRequest) -> Progress {
+  claim result.dealt == (old self).dealt_to_list(request)
+    and request.reaches(result.stage(), result.dealt)
+  claim @dealt_to_list(request) == [] and @differs_only_in_list(request, old self)
 
-  @lists.swap_remove(batch) else Progress {}
+  @lists.swap_remove(request) else Progress {}
 }
 
-pub fn Unfinished.suspend(edit self, batch: Batch, take progress: Progress) {
-  proved require batch.reaches(progress.stage(), progress.dealt), @dealt_to(batch) == []
-  claim @dealt_to(batch) == progress.dealt and @differs_only_in_list(batch, old self)
+pub fn Unfinished.suspend(edit self, request: ListRequest, take progress: Progress) {
+  proved require request.reaches(progress.stage(), progress.dealt), @dealt_to_list(request) == []
+  claim @dealt_to_list(request) == progress.dealt and @differs_only_in_list(request, old self)
 
   if progress.floats.size > 0 or progress.kept.remaining() > 0 or progress.sample is not none {
-    @lists[batch] = progress
+    @lists[request] = progress
   }
 }

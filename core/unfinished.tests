@@ -20,9 +20,9 @@ test "each draw keeps its own bits, and one that has none takes no room" {
 
 test "a list that has drawn nothing takes no room, and nor does one that's resumed" {
   var unfinished = Unfinished()
-  batch = Batch { draw: :plain(:normal), affine: unscaled, mode: :half_even, count: 5 }
-  unfinished.suspend(batch, Progress {})
+  request = ListRequest { draw: :plain(:normal), affine: unscaled, mode: :half_even, count: 5 }
+  unfinished.suspend(request, Progress {})
   expect unfinished.lists.is_empty()
-  unfinished.suspend(batch, Progress { floats: [0.5] })
-  expect unfinished.resume(batch).floats == [0.5] and unfinished.lists.is_empty()
+  unfinished.suspend(request, Progress { floats: [0.5] })
+  expect unfinished.resume(request).floats == [0.5] and unfinished.lists.is_empty()
 }

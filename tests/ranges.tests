@@ -13,10 +13,10 @@ const draws = 200_000
 type Curve = exponential | normal
 
 // The samples, and the bits that they take from there on.
-type Batch { samples: List<Sample>, bits: Bits<random.Rng> }
+type Drawn { samples: List<Sample>, bits: Bits<random.Rng> }
 
 // Checks the draws' cost, and that it takes no bits to see that each is within its limits.
-fn Batch.new(curve: Curve, above: Ratio? = none, below: Ratio? = none) -> Batch {
+fn Drawn.new(curve: Curve, above: Ratio? = none, below: Ratio? = none) -> Drawn {
   var bits = bits_from(random.new(1)), no_bits = bits_of([])
   samples = List.filled_by(draws, _ => {
     var x = match curve {
@@ -30,10 +30,10 @@ fn Batch.new(curve: Curve, above: Ratio? = none, below: Ratio? = none) -> Batch 
   })
 
   expect bits.used() < 300 * draws
-  Batch { samples, bits }
+  Drawn { samples, bits }
 }
 
-fn Batch.expect_above(edit self, threshold: Ratio, share: F64) {
+fn Drawn.expect_above(edit self, threshold: Ratio, share: F64) {
   var count = 0
   for edit x in @samples { count += Int(x.is_above(edit @bits, threshold)) }
   expect_share(count, share)
@@ -50,75 +50,75 @@ fn just_over(top: Int, bottom: Int, small: Integer) -> Ratio {
 
 test "a normal above 10" {
   set_time_limit(120s)
-  var batch = Batch(:normal, above: Ratio(10)), total = 0.0
-  batch.expect_above(Ratio(101, 10), 0.3625)
-  for edit x in batch.samples { total += x.to_float(edit batch.bits) }
+  var drawn = Drawn(:normal, above: Ratio(10)), total = 0.0
+  drawn.expect_above(Ratio(101, 10), 0.3625)
+  for edit x in drawn.samples { total += x.to_float(edit drawn.bits) }
   expect (total / F64(draws)).to_fixed(3) == "10.098"
 }
 
 test "a normal below -10^6" {
   set_time_limit(120s)
-  var batch = Batch(:normal, below: Ratio(-1_000_000))
-  batch.expect_above(Ratio(-1_000_000_000_001, 1_000_000), 1.0 - 0.3679)
+  var drawn = Drawn(:normal, below: Ratio(-1_000_000))
+  drawn.expect_above(Ratio(-1_000_000_000_001, 1_000_000), 1.0 - 0.3679)
 }
 
 test "a normal above 10^12" {
   set_time_limit(120s)
-  var batch = Batch(:normal, above: Ratio(1_000_000_000_000))
-  batch.expect_above(just_over(1_000_000_000_000, 1, power_of_ten(12)), 0.3679)
+  var drawn = Drawn(:normal, above: Ratio(1_000_000_000_000))
+  drawn.expect_above(just_over(1_000_000_000_000, 1, power_of_ten(12)), 0.3679)
 }
 
 test "a normal between -1 and 2" {
   set_time_limit(120s)
-  var batch = Batch(:normal, Ratio(-1), Ratio(2))
-  batch.expect_above(Ratio(0), 1.0 - 0.4170)
-  batch.expect_above(Ratio(1), 0.1660)
+  var drawn = Drawn(:normal, Ratio(-1), Ratio(2))
+  drawn.expect_above(Ratio(0), 1.0 - 0.4170)
+  drawn.expect_above(Ratio(1), 0.1660)
 }
 
 test "a normal between 7/3 and 3" {
   set_time_limit(120s)
-  var batch = Batch(:normal, Ratio(7, 3), Ratio(3))
-  batch.expect_above(Ratio(8, 3), 0.2930)
+  var drawn = Drawn(:normal, Ratio(7, 3), Ratio(3))
+  drawn.expect_above(Ratio(8, 3), 0.2930)
 }
 
 test "a normal above -1/3" {
   set_time_limit(120s)
-  var batch = Batch(:normal, above: Ratio(-1, 3))
-  batch.expect_above(Ratio(0), 0.7929)
+  var drawn = Drawn(:normal, above: Ratio(-1, 3))
+  drawn.expect_above(Ratio(0), 0.7929)
 }
 
 test "a normal between -10^300 and 10^300" {
   set_time_limit(120s)
   (huge, one) = (power_of_ten(300), power_of_ten(0))
-  var batch = Batch(:normal, Ratio.from_big(huge.neg(), one), Ratio.from_big(huge, one))
-  batch.expect_above(Ratio(1), 0.1587)
+  var drawn = Drawn(:normal, Ratio.from_big(huge.neg(), one), Ratio.from_big(huge, one))
+  drawn.expect_above(Ratio(1), 0.1587)
 }
 
 test "a normal between 1/3 and 1/3 + 10^-400" {
   set_time_limit(120s)
-  var batch = Batch(:normal, Ratio(1, 3), just_over(1, 3, power_of_ten(400))), no_bits = bits_of([])
+  var drawn = Drawn(:normal, Ratio(1, 3), just_over(1, 3, power_of_ten(400))), no_bits = bits_of([])
   threes = "0." + "3".repeat(399)
-  for edit x in batch.samples { expect x.to_decimal(edit no_bits, 399) == threes }
-  batch.expect_above(just_over(1, 3, power_of_ten(400).mul_int(2)), 0.5)
+  for edit x in drawn.samples { expect x.to_decimal(edit no_bits, 399) == threes }
+  drawn.expect_above(just_over(1, 3, power_of_ten(400).mul_int(2)), 0.5)
 }
 
 test "an exponential between 1000 and 1002" {
   set_time_limit(120s)
-  var batch = Batch(:exponential, Ratio(1000), Ratio(1002))
-  batch.expect_above(Ratio(1001), 0.2689)
+  var drawn = Drawn(:exponential, Ratio(1000), Ratio(1002))
+  drawn.expect_above(Ratio(1001), 0.2689)
 }
 
 test "an exponential between -5 and 1/3" {
   set_time_limit(120s)
-  var batch = Batch(:exponential, Ratio(-5), Ratio(1, 3))
-  expect not batch.samples.any(x => x.is_negative())
-  batch.expect_above(Ratio(1, 6), 0.4584)
+  var drawn = Drawn(:exponential, Ratio(-5), Ratio(1, 3))
+  expect not drawn.samples.any(x => x.is_negative())
+  drawn.expect_above(Ratio(1, 6), 0.4584)
 }
 
 test "an exponential above 10^12" {
   set_time_limit(120s)
-  var batch = Batch(:exponential, above: Ratio(1_000_000_000_000))
-  batch.expect_above(Ratio(1_000_000_000_001), 0.3679)
+  var drawn = Drawn(:exponential, above: Ratio(1_000_000_000_000))
+  drawn.expect_above(Ratio(1_000_000_000_001), 0.3679)
 }
 
 test "rods of 100 mm, give or take 0.1, that are over 101" {

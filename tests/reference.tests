@@ -97,9 +97,9 @@ pub fn any_sample(edit rng: random.Rng) -> Sample {
 
 // Bits that may begin with a long run, which keeps a sample close to a boundary.
 pub fn any_bits(edit rng: random.Rng) -> Bits<NoSource> {
-  stuck = List.filled(
+  repeated = List.filled(
     if rng.chance(0.5) { 0 } else { rng.below(1 << rng.below(9)) },
     [u8(0), 0xff, 0x55][rng.below(3)],
   )
-  exactrandom.bits_of(stuck + rng.bytes(1000))
+  exactrandom.bits_of(repeated + rng.bytes(1000))
 }

@@ -1,6 +1,6 @@
 // A list of floats that a caller asks for, and how far it has got.
 
-part proofs/batch
+part proofs/list_request
 
 import ./digits { Digits }
 import ./draw { Draw }
@@ -9,7 +9,7 @@ import ./scale { Affine }
 import ./tape as tapes { Tape }
 
 // Each of its floats is drawn, scaled and rounded in the same way.
-pub data Batch { draw: Draw, affine: Affine, mode: Round, count: Size }
+pub data ListRequest { draw: Draw, affine: Affine, mode: Round, count: Size }
 
 // The next float is either still being drawn, and has `kept` some bits, or is a `sample` that's
 // still being rounded.
@@ -22,7 +22,7 @@ pub data Progress {
 }
 
 // Whether the first of these bits make one draw, and x is that sample with the rest as its digits.
-pub spec fn Batch.samples(self, x: Digits, bits: [u8]) -> Bool {
+pub spec fn ListRequest.samples(self, x: Digits, bits: [u8]) -> Bool {
   opaque
 
   any cut in 0..=bits.size {
@@ -32,20 +32,20 @@ pub spec fn Batch.samples(self, x: Digits, bits: [u8]) -> Bool {
   }
 }
 
-pub spec fn Batch.allows(self, x: Digits) -> Bool {
+pub spec fn ListRequest.allows(self, x: Digits) -> Bool {
   if @draw is :within(range) { range.encloses(x) } else { true }
 }
 
 // Whether these bits can be cut into a run for each float, in order, so that each run makes a
 // sample whose every continuation rounds to that float.
-pub spec fn Batch.gives(self, list: [F64], bits: [u8]) -> Bool {
+pub spec fn ListRequest.gives(self, list: [F64], bits: [u8]) -> Bool {
   last = list.last() else return bits == []
   any cut in 0..=bits.size {
     @gives(list[..list.size - 1], bits[..cut]) and @gives_one(last, bits[cut..])
   }
 }
 
-pub spec fn Batch.gives_one(self, float: F64, bits: [u8]) -> Bool {
+pub spec fn ListRequest.gives_one(self, float: F64, bits: [u8]) -> Bool {
   opaque
 
   any x: Digits {
@@ -61,16 +61,16 @@ pub spec fn Progress.stage(self) -> Stage {
 }
 
 // Whether the first of these bits give a stage's floats, and the rest have gone to its next one.
-pub spec fn Batch.reaches(self, stage: Stage, bits: [u8]) -> Bool {
+pub spec fn ListRequest.reaches(self, stage: Stage, bits: [u8]) -> Bool {
   @has_room(stage) and any cut in 0..=bits.size { @reaches_by(stage, bits[..cut], bits[cut..]) }
 }
 
-spec fn Batch.reaches_by(self, stage: Stage, done: [u8], rest: [u8]) -> Bool {
+spec fn ListRequest.reaches_by(self, stage: Stage, done: [u8], rest: [u8]) -> Bool {
   @gives(stage.floats, done)
     and if stage.sample is some(x) { @samples(x, rest) } else { stage.kept == rest }
 }
 
-pub spec fn Batch.has_room(self, stage: Stage) -> Bool {
+pub spec fn ListRequest.has_room(self, stage: Stage) -> Bool {
   stage.floats.size + Int(stage.kept.size > 0 or stage.sample is not none) <= @count
     and (stage.kept == [] or stage.sample is none)
 }
@@ -80,7 +80,7 @@ spec data History { bits: List<u8> }
 
 // Whether the bits that a tape has given since it was `start` take a list from one stage to
 // another, however it came to the first.
-pub spec fn Batch.advanced(self, from: Stage, to: Stage, tape: Tape, start: Tape) -> Bool {
+pub spec fn ListRequest.advanced(self, from: Stage, to: Stage, tape: Tape, start: Tape) -> Bool {
   opaque
 
   tape.follows(start) and every earlier: History {
