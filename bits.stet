@@ -13,7 +13,17 @@ part of exactrandom
 //
 // If `is_stuck` is true, the source wasn't asked for more, because its last 4,096 bytes were all
 // the same. The count then starts again, so repeating the call reads on.
-pub type OutOfBits = tapes.OutOfBits
+pub data OutOfBits { is_stuck: Bool = false }
+
+pub OutOfBits is Shown {
+  fn text(self) -> Text {
+    if @is_stuck {
+      "the source of random bits is stuck, and keeps giving the same byte"
+    } else {
+      "the random bits have run out"
+    }
+  }
+}
 
 // A supply of bits that are independent, and as likely to be 0 as 1.
 pub trait Source {
@@ -100,7 +110,7 @@ pub fn Bits.feed(edit self, bytes: [u8]) {
 pub fn Bits.used(self) -> Int { @dropped + @tape.position - @unfinished.total }
 
 // Runs a step, and repeats it with more bits each time that it runs out, while the source has any.
-inline fn Bits.run<S: Source + Owned, R>(edit self, step: fn(edit Tape) -> R fails OutOfBits) -> R {
+inline fn Bits.run<S: Source + Owned, R>(edit self, step: fn(edit Tape) -> R fails EndOfTape) -> R {
   loop {
     return step(edit @tape) catch _ {
       @refill(min_refill_bytes)

@@ -20,7 +20,7 @@ import ./core/ratio
 import ./core/rounding
 import ./core/scale as scales { affine_of, unscaled }
 import ./core/streak { Streak, ends_stuck }
-import ./core/tape as tapes { Tape }
+import ./core/tape as tapes { EndOfTape, Tape }
 import ./core/unfinished { Unfinished }
 import ./core/wide { Wide }
 

@@ -1,6 +1,6 @@
 // Works out the chance of an event with no sampling, by trying it on every string of 32 bits.
 
-import ./tape as tapes { OutOfBits, Tape }
+import ./tape as tapes { EndOfTape, Tape }
 
 const depth = 32
 
@@ -12,7 +12,7 @@ pub fn Chance.expect_near(self, expected: F64, within: F64) {
   expect @high - @low < within
 }
 
-pub fn chance_of(event: fn(edit Tape) -> Bool fails OutOfBits) -> Chance {
+pub fn chance_of(event: fn(edit Tape) -> Bool fails EndOfTape) -> Chance {
   var string = 0, passed = 0, unfinished = 0
   while string < 1 << depth {
     var tape = Tape.new(copy u32(string).be_bytes()[..])

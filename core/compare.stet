@@ -8,10 +8,10 @@ import ./fraction { Fraction }
 import ./pair { Pair }
 import ./ratio { Ratio }
 import ./scale { Affine, Interval }
-import ./tape as tapes { OutOfBits, Tape }
+import ./tape as tapes { EndOfTape, Tape }
 
 pub inline fn is_above(edit x: Digits, affine: Affine, threshold: Ratio, edit tape: Tape) -> Bool
-    fails OutOfBits {
+    fails EndOfTape {
   claim x.drew(old x, tape, old tape)
   claim if succeeds {
     is_surely_beside(x, affine, threshold.exact(), is_above: result)
@@ -62,7 +62,7 @@ pub fn is_less(
   edit y: Digits,
   y_affine: Affine,
   edit tape: Tape,
-) -> Bool fails OutOfBits {
+) -> Bool fails EndOfTape {
   spec start = Pair { x: old x, y: old y, tape: old tape }
 
   claim Pair { x, y, tape }.drew(start)

@@ -3,7 +3,7 @@
 
 import ./digits { Digits }
 import ./shortcut { Shortcut }
-import ./tape as tapes { OutOfBits, Tape }
+import ./tape as tapes { EndOfTape, Tape }
 import ./trials
 import ./wide { Wide }
 
@@ -16,7 +16,7 @@ const quick_fractions = List.filled_by(3, k => Shortcut((edit tape) => normal_ab
 
 pub type Curve = exponential | normal
 
-internal inline fn Curve.draw(self, edit tape: Tape) -> Digits fails OutOfBits {
+internal inline fn Curve.draw(self, edit tape: Tape) -> Digits fails EndOfTape {
   claim tape.position >= old tape.position
 
   match self {
@@ -25,14 +25,14 @@ internal inline fn Curve.draw(self, edit tape: Tape) -> Digits fails OutOfBits {
   }
 }
 
-inline fn exponential(edit tape: Tape) -> Digits fails OutOfBits {
+inline fn exponential(edit tape: Tape) -> Digits fails EndOfTape {
   quick_exponential.run(edit tape, (edit rest) => exponential_by_halves(edit rest))
     else panic("this step always gives a number")
 }
 
 // Von Neumann's method, in steps of one half (Karney's Algorithm E). An exponential number that has
 // passed one half starts afresh from there, so each rejected candidate adds a half to the result.
-fn exponential_by_halves(edit tape: Tape) -> Digits fails OutOfBits {
+fn exponential_by_halves(edit tape: Tape) -> Digits fails EndOfTape {
   claim tape.position >= old tape.position
 
   var halves = 0
@@ -45,7 +45,7 @@ fn exponential_by_halves(edit tape: Tape) -> Digits fails OutOfBits {
 
 // Draws an exponential number, and returns it if it's below one half. So the result is none with
 // chance e^-½.
-fn exponential_below_half(edit tape: Tape) -> Digits? fails OutOfBits {
+fn exponential_below_half(edit tape: Tape) -> Digits? fails EndOfTape {
   claim tape.position >= old tape.position
 
   if tape.read(1) == 1 { return none }
@@ -55,7 +55,7 @@ fn exponential_below_half(edit tape: Tape) -> Digits? fails OutOfBits {
 
 // Karney's Algorithm N. With an integer part k and a fraction x, the density e^(-(k + x)²/2) is
 // e^(-k²/2) · e^(-kx) · e^(-x²/2). A candidate has to pass trials for each of those factors.
-fn normal(edit tape: Tape) -> Digits fails OutOfBits {
+fn normal(edit tape: Tape) -> Digits fails EndOfTape {
   claim tape.position >= old tape.position
 
   loop {
@@ -72,7 +72,7 @@ fn normal(edit tape: Tape) -> Digits fails OutOfBits {
 
 // Returns a number with no digits, or else none. Its integer part is k with a chance in proportion
 // to e^(-k²/2).
-fn normal_integer(edit tape: Tape) -> Digits? fails OutOfBits {
+fn normal_integer(edit tape: Tape) -> Digits? fails EndOfTape {
   claim tape.position >= old tape.position
 
   var k: Size = 0
@@ -89,7 +89,7 @@ fn normal_integer(edit tape: Tape) -> Digits? fails OutOfBits {
 }
 
 // Passes with chance e^-½.
-inline fn passes_half(edit tape: Tape) -> Bool fails OutOfBits {
+inline fn passes_half(edit tape: Tape) -> Bool fails EndOfTape {
   quick_below_half.run(edit tape, exponential_below_half) is none
 }
 
@@ -97,7 +97,7 @@ inline fn passes_half(edit tape: Tape) -> Bool fails OutOfBits {
 //
 // Karney splits that into k + 1 equal factors. Splitting it this way, as Du, Fan and Wei do, needs
 // no choice among 2k + 2 cases.
-fn normal_above(edit tape: Tape, k: Size) -> Digits? fails OutOfBits {
+fn normal_above(edit tape: Tape, k: Size) -> Digits? fails EndOfTape {
   claim tape.position >= old tape.position
 
   var x = Digits.above(0)

@@ -20,7 +20,7 @@ test "exponential numbers match the plain version's, until the bits run out" (se
     expect exponential(edit tape).binary() == expected and tape.position == coins.used
   }
 
-  expect exponential(edit tape) fails OutOfBits { is_stuck: false }
+  expect exponential(edit tape) fails EndOfTape {}
 }
 
 test "normal numbers match the plain version's, until the bits run out" (seed: Int) {
@@ -30,7 +30,7 @@ test "normal numbers match the plain version's, until the bits run out" (seed: I
     expect normal(edit tape).binary() == expected and tape.position == coins.used
   }
 
-  expect normal(edit tape) fails OutOfBits { is_stuck: false }
+  expect normal(edit tape) fails EndOfTape {}
 }
 
 test "an exponential number passes one half with chance e^-½" {
@@ -38,7 +38,7 @@ test "an exponential number passes one half with chance e^-½" {
   chance.expect_near((-0.5).exp(), within: 0.0001)
 }
 
-fn expect_same_as(shortcut: Shortcut, step: fn(edit Tape) -> Digits? fails OutOfBits) {
+fn expect_same_as(shortcut: Shortcut, step: fn(edit Tape) -> Digits? fails EndOfTape) {
   rest = random.new(1).bytes(100)
   for start in 0..1 << 16 {
     var quick = Tape.new(concat([u16(start).be_bytes(), rest]))

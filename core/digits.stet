@@ -10,7 +10,7 @@ import big { Nat }
 import ./arithmetic
 import ./binary { number_of }
 import ./fraction { Fraction }
-import ./tape as tapes { OutOfBits, Tape, max_width }
+import ./tape as tapes { EndOfTape, Tape, max_width }
 import ./wide { Wide }
 
 // This takes two words: one for the case, and one for what it holds.
@@ -118,7 +118,7 @@ pub spec fn Digits.drew(self, earlier: Digits, tape: Tape, start: Tape) -> Bool 
 }
 
 // Draws digits until there are at least `count`. If there are too few bits, it changes nothing.
-pub inline fn Digits.extend_to(edit self, edit tape: Tape, count: Int) fails OutOfBits {
+pub inline fn Digits.extend_to(edit self, edit tape: Tape, count: Int) fails EndOfTape {
   claim @drew(old self, tape, old tape)
   claim fails == (count - (old self).count() > (old tape).remaining())
   claim if succeeds {
@@ -132,7 +132,7 @@ pub inline fn Digits.extend_to(edit self, edit tape: Tape, count: Int) fails Out
 
   if count <= @count() { return }
   more = count - @count()
-  if more > tape.remaining() { fail OutOfBits {} }
+  if more > tape.remaining() { fail EndOfTape {} }
   if self is :packed(packed)
       and packed.prefix().bit_width() + more <= prefix_width
       and count <= max_packed_count {
@@ -143,7 +143,7 @@ pub inline fn Digits.extend_to(edit self, edit tape: Tape, count: Int) fails Out
   }
 }
 
-fn Digits.extend_long(edit self, edit tape: Tape, more: Size) fails OutOfBits {
+fn Digits.extend_long(edit self, edit tape: Tape, more: Size) fails EndOfTape {
   proved require more <= tape.remaining()
   claim succeeds and tape.position == old tape.position + more
   claim @extends(old self, tape.taken_since(old tape))
@@ -158,7 +158,7 @@ fn Digits.extend_long(edit self, edit tape: Tape, more: Size) fails OutOfBits {
 }
 
 // Reads any number of bits.
-fn read_number(edit tape: Tape, width: Size) -> Wide fails OutOfBits {
+fn read_number(edit tape: Tape, width: Size) -> Wide fails EndOfTape {
   proved require width <= tape.remaining()
   claim tape.position == old tape.position + width
   claim succeeds and result.value() == number_of(tape.taken_since(old tape))

@@ -12,7 +12,7 @@ test "digits are the tape's bits, and stay as they were drawn" (
   sign = if is_negative { "-" } else { "" }
   for count in counts {
     if count > 200 {
-      expect digits.extend_to(edit tape, count) fails OutOfBits { is_stuck: false }
+      expect digits.extend_to(edit tape, count) fails EndOfTape {}
     } else {
       digits.extend_to(edit tape, count)
       drawn = max(drawn, count)
@@ -38,5 +38,5 @@ test "a number leaves its word only when its prefix or its count outgrows it" {
 
 test "a request for more digits than memory could hold just runs out of bits" {
   var tape = Tape.new([1]), digits = Digits.above(1)
-  expect digits.extend_to(edit tape, 1 << 56) fails OutOfBits { is_stuck: false }
+  expect digits.extend_to(edit tape, 1 << 56) fails EndOfTape {}
 }

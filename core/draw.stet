@@ -3,11 +3,11 @@
 import ./curve as curves { Curve }
 import ./digits { Digits }
 import ./range { Range }
-import ./tape as tapes { OutOfBits, Tape }
+import ./tape as tapes { EndOfTape, Tape }
 
 pub type Draw = plain(Curve) | within(Range)
 
-pub inline fn Draw.run(self, edit tape: Tape) -> Digits fails OutOfBits {
+pub inline fn Draw.run(self, edit tape: Tape) -> Digits fails EndOfTape {
   claim tape.position >= old tape.position
   claim if succeeds and self is :within(range) { range.encloses(result) }
 

@@ -7,7 +7,7 @@ import ./digits { Digits }
 import ./fraction { Fraction, multiple }
 import ./rounding { End, ends, halves_to_add }
 import ./scale { Affine }
-import ./tape as tapes { OutOfBits, Tape }
+import ./tape as tapes { EndOfTape, Tape }
 
 // The IEEE 754 formats. The exponents are those of a unit in the last place.
 pub table Format | precision: Int | min_exponent: Int | max_exponent: Int | sign_bit: u64 {
@@ -158,7 +158,7 @@ inline fn Format.round_end(self, end: End, mode: Round) -> Rounded {
 
 // Returns the bits of the float that x rounds to, once it's scaled.
 pub fn to_float(edit x: Digits, affine: Affine, format: Format, mode: Round, edit tape: Tape) -> u64
-    fails OutOfBits {
+    fails EndOfTape {
   claim x.drew(old x, tape, old tape)
   claim if succeeds { surely_rounds_to(x, affine, format, result, mode) }
 

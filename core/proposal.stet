@@ -10,7 +10,7 @@ import ./digits { Digits }
 import ./fraction { Fraction }
 import ./limit { Limit }
 import ./scale { Interval, unscaled }
-import ./tape as tapes { OutOfBits, Tape, Width }
+import ./tape as tapes { EndOfTape, Tape, Width }
 import ./wide { Wide }
 
 // The stretch starts at `start` units of 2^-count.
@@ -67,7 +67,7 @@ pub fn Proposal.new(curve: Curve, near: Limit, far: Limit?) -> Proposal {
 }
 
 // Draws one candidate, and returns it if it's kept.
-pub fn Proposal.attempt(self, edit tape: Tape) -> Digits? fails OutOfBits {
+pub fn Proposal.attempt(self, edit tape: Tape) -> Digits? fails EndOfTape {
   claim tape.position >= old tape.position
 
   var x = match @shape {
@@ -86,7 +86,7 @@ pub fn Proposal.attempt(self, edit tape: Tape) -> Digits? fails OutOfBits {
 }
 
 // Passes with chance e^-g. Like the other trials, it depends on no digit of x that it hasn't drawn.
-fn Proposal.passes(self, edit x: Digits, edit tape: Tape) -> Bool fails OutOfBits {
+fn Proposal.passes(self, edit x: Digits, edit tape: Tape) -> Bool fails EndOfTape {
   claim tape.position >= old tape.position
 
   var bar = Curve.exponential.draw(edit tape)

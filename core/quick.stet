@@ -11,11 +11,11 @@ import ./fraction { Fraction, multiple }
 import ./pair { Pair }
 import ./rounding { halves_to_add }
 import ./scale { Affine, unscaled }
-import ./tape as tapes { OutOfBits, Tape }
+import ./tape as tapes { EndOfTape, Tape }
 import ./wide { Wide }
 
 pub inline fn unscaled_is_less(edit x: Digits, edit y: Digits, edit tape: Tape) -> Bool
-    fails OutOfBits {
+    fails EndOfTape {
   spec start = Pair { x: old x, y: old y, tape: old tape }
 
   claim Pair { x, y, tape }.drew(start)
@@ -54,7 +54,7 @@ pub inline fn unscaled_is_less(edit x: Digits, edit y: Digits, edit tape: Tape) 
 
 // With no scale, a float's digits are the number's own. Rounding to nearest needs one more.
 pub inline fn unscaled_to_float(edit x: Digits, format: Format, mode: Round, edit tape: Tape) -> u64
-    fails OutOfBits {
+    fails EndOfTape {
   claim x.drew(old x, tape, old tape)
   claim if succeeds { floats.surely_rounds_to(x, unscaled, format, result, mode) }
 
@@ -81,7 +81,7 @@ pub inline fn to_float(
   format: Format,
   mode: Round,
   edit tape: Tape,
-) -> u64 fails OutOfBits {
+) -> u64 fails EndOfTape {
   claim x.drew(old x, tape, old tape)
   claim if succeeds { floats.surely_rounds_to(x, affine, format, result, mode) }
 
@@ -108,7 +108,7 @@ pub inline fn to_float(
 }
 
 pub inline fn to_integer(edit x: Digits, affine: Affine, mode: Round, edit tape: Tape) -> Wide
-    fails OutOfBits {
+    fails EndOfTape {
   claim x.drew(old x, tape, old tape)
   claim if succeeds { rounding.surely_rounds_to(x, affine, result.value(), mode) }
 
@@ -129,7 +129,7 @@ pub inline fn to_integer(edit x: Digits, affine: Affine, mode: Round, edit tape:
 }
 
 pub inline fn overflows(edit x: Digits, affine: Affine, mode: Round, edit tape: Tape) -> Bool
-    fails OutOfBits {
+    fails EndOfTape {
   claim x.drew(old x, tape, old tape)
   claim if succeeds and result { rounding.surely_overflows(x, affine, mode) }
 

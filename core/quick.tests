@@ -29,8 +29,8 @@ data Run { x: Digits, y: Digits, tape: Tape }
 
 fn expect_alike<T: Equal + Owned>(
   start: Run,
-  fast: fn(edit Run) -> T fails OutOfBits,
-  general: fn(edit Run) -> T fails OutOfBits,
+  fast: fn(edit Run) -> T fails EndOfTape,
+  general: fn(edit Run) -> T fails EndOfTape,
 ) {
   var one = copy start, other = copy start
   expect fast(edit one) == general(edit other)

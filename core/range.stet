@@ -10,7 +10,7 @@ import ./limit { Limit }
 import ./proposal { Proposal }
 import ./ratio { Ratio }
 import ./scale { Affine }
-import ./tape as tapes { OutOfBits, Tape }
+import ./tape as tapes { EndOfTape, Tape }
 
 pub type BadRange = out_of_order | no_chance | too_far
 
@@ -91,7 +91,7 @@ pub fn Range.refusal(self) -> BadRange? {
 
 // Draws from a range that isn't refused. The candidates follow the curve over a little more than
 // the range, so those that land inside follow it right up to each limit.
-pub fn Range.draw(self, edit tape: Tape) -> Digits fails OutOfBits {
+pub fn Range.draw(self, edit tape: Tape) -> Digits fails EndOfTape {
   claim tape.position >= old tape.position
   claim if succeeds { @encloses(result) }
 
@@ -111,7 +111,7 @@ pub fn Range.draw(self, edit tape: Tape) -> Digits fails OutOfBits {
 }
 
 // Draws digits until x's bounds are within the range, or are beyond one of its limits.
-fn Range.lands_inside(self, edit x: Digits, edit tape: Tape) -> Bool fails OutOfBits {
+fn Range.lands_inside(self, edit x: Digits, edit tape: Tape) -> Bool fails EndOfTape {
   claim tape.position >= old tape.position
   claim if succeeds and result { @encloses(x) }
 

@@ -58,7 +58,7 @@ test "a number that shares a limit's digits is placed by the first that differs,
   }
 
   var x = Digits.above(0), tape = Tape.new(List.filled(tied, u8(0x55)))
-  expect range.lands_inside(edit x, edit tape) fails OutOfBits { is_stuck: false }
+  expect range.lands_inside(edit x, edit tape) fails EndOfTape {}
   tape.append([last])
   is_above = last > 0x55
   expect range.lands_inside(edit x, edit tape) == (is_above == is_lower)

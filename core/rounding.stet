@@ -10,7 +10,7 @@ import ./arithmetic { is_quotient, multiplying_keeps_order }
 import ./digits { Digits }
 import ./fraction { Fraction, multiple }
 import ./scale { Affine, Interval }
-import ./tape as tapes { OutOfBits, Tape }
+import ./tape as tapes { EndOfTape, Tape }
 import ./wide { Wide }
 
 // To round a number, add this many halves of a unit to its magnitude, and drop the fraction. That
@@ -121,7 +121,7 @@ inline fn End.to_integer(self, mode: Round) -> Wide {
 }
 
 pub fn to_integer(edit x: Digits, affine: Affine, mode: Round, edit tape: Tape) -> Wide
-    fails OutOfBits {
+    fails EndOfTape {
   claim x.drew(old x, tape, old tape)
   claim if succeeds { surely_rounds_to(x, affine, result.value(), mode) }
 
@@ -149,7 +149,7 @@ pub fn to_integer(edit x: Digits, affine: Affine, mode: Round, edit tape: Tape) 
 
 // Whether the rounded number is too large for an Int. It only draws the digits that settle that.
 pub fn overflows(edit x: Digits, affine: Affine, mode: Round, edit tape: Tape) -> Bool
-    fails OutOfBits {
+    fails EndOfTape {
   claim x.drew(old x, tape, old tape)
   claim if succeeds and result { surely_overflows(x, affine, mode) }
 
@@ -178,7 +178,7 @@ pub fn to_decimal(
   places: Size,
   mode: Round,
   edit tape: Tape,
-) -> Text fails OutOfBits {
+) -> Text fails EndOfTape {
   claim x.drew(old x, tape, old tape)
   claim if succeeds {
     without_point(result, places) is some(units) and every value: Fraction {

@@ -5,7 +5,7 @@
 // string when the program is built, and only a longer one needs the step itself.
 
 import ./digits { Digits, Packed }
-import ./tape as tapes { OutOfBits, Tape }
+import ./tape as tapes { EndOfTape, Tape }
 
 const key_width = 14
 
@@ -13,7 +13,7 @@ const key_width = 14
 // The next is set if it returns a number, and the rest are that number's packed word.
 pub type Shortcut { entries: [u32; 1 << key_width] }
 
-pub fn Shortcut.new(step: fn(edit Tape) -> Digits? fails OutOfBits) -> Shortcut {
+pub fn Shortcut.new(step: fn(edit Tape) -> Digits? fails EndOfTape) -> Shortcut {
   var entries = [u32(0); 1 << key_width], key = 0
   while key < entries.size {
     entry = entry_for(key, step)
@@ -28,7 +28,7 @@ pub fn Shortcut.new(step: fn(edit Tape) -> Digits? fails OutOfBits) -> Shortcut 
   Shortcut { entries }
 }
 
-fn entry_for(key: Int, step: fn(edit Tape) -> Digits? fails OutOfBits) -> u32 {
+fn entry_for(key: Int, step: fn(edit Tape) -> Digits? fails EndOfTape) -> u32 {
   var tape = Tape.new(copy u16(key << (16 - key_width)).be_bytes()[..])
   outcome = step(edit tape) catch _ { return 0 }
 
@@ -45,8 +45,8 @@ fn entry_for(key: Int, step: fn(edit Tape) -> Digits? fails OutOfBits) -> u32 {
 pub inline fn Shortcut.run(
   self,
   edit tape: Tape,
-  step: fn(edit Tape) -> Digits? fails OutOfBits,
-) -> Digits? fails OutOfBits {
+  step: fn(edit Tape) -> Digits? fails EndOfTape,
+) -> Digits? fails EndOfTape {
   if tape.peek(key_width) is some(key) and @entries[key] != 0 {
     entry = @entries[key]
     _ = tape.read(entry % 16)

@@ -4,17 +4,8 @@ part proofs/tape
 
 import ./binary { bit_at, bits_in, number_of }
 
-pub data OutOfBits { is_stuck: Bool = false }
-
-OutOfBits is Shown {
-  fn text(self) -> Text {
-    if @is_stuck {
-      "the source of random bits is stuck, and keeps giving the same byte"
-    } else {
-      "the random bits have run out"
-    }
-  }
-}
+// A step needed more bits than the tape had left.
+pub data EndOfTape {}
 
 // One load of eight bytes has this many bits, wherever in its first byte they start.
 pub const max_width = 56
@@ -163,7 +154,7 @@ fn last_word(bytes: [u8]) -> u64 {
   word
 }
 
-pub inline fn Tape.read(edit self, width: Width) -> u64 fails OutOfBits {
+pub inline fn Tape.read(edit self, width: Width) -> u64 fails EndOfTape {
   // It never reads past the end, and never reads a bit twice.
   claim fails == (old @position + width > 8 * @bytes.size)
   claim @position == old @position + if succeeds { width } else { 0 }
@@ -172,13 +163,13 @@ pub inline fn Tape.read(edit self, width: Width) -> u64 fails OutOfBits {
     result < 1 << width and result == number_of((old self).unread()[..width])
   }
 
-  bits = @peek(width) else fail OutOfBits {}
+  bits = @peek(width) else fail EndOfTape {}
   @position += width
   bits
 }
 
 // Reads up to and including the next 1, and returns how many 0s came before it.
-pub inline fn Tape.read_zeros(edit self) -> Size fails OutOfBits {
+pub inline fn Tape.read_zeros(edit self) -> Size fails EndOfTape {
   claim @position >= old @position
   claim if succeeds { @position == old @position + result + 1 }
 
@@ -192,12 +183,12 @@ pub inline fn Tape.read_zeros(edit self) -> Size fails OutOfBits {
     }
   }
 
-  fail OutOfBits {}
+  fail EndOfTape {}
 }
 
 // Runs a step, and puts back the bits that it read if there weren't enough for it to finish.
-pub inline fn Tape.all_or_nothing<R>(edit self, step: fn(edit Tape) -> R fails OutOfBits) -> R
-    fails OutOfBits {
+pub inline fn Tape.all_or_nothing<R>(edit self, step: fn(edit Tape) -> R fails EndOfTape) -> R
+    fails EndOfTape {
   claim if fails { @position == old @position }
 
   start = @position

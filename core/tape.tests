@@ -5,7 +5,7 @@ test "bits are read once each, in order, and never past the end" (
   var tape = Tape.new(bytes), at = 0
   for width in widths {
     if at + width > 8 * bytes.size {
-      expect tape.read(width) fails OutOfBits { is_stuck: false }
+      expect tape.read(width) fails EndOfTape {}
     } else {
       var expected = u64(0)
       for i in at..at + width {
@@ -33,7 +33,7 @@ test "a run of zeros can be of any length" {
 
 test "the end of the tape doesn't end a run of zeros" {
   var tape = Tape.new(List.filled(each(0, 1, 7, 8, 30), u8(0)))
-  expect tape.all_or_nothing((edit rest) => rest.read_zeros()) fails OutOfBits { is_stuck: false }
+  expect tape.all_or_nothing((edit rest) => rest.read_zeros()) fails EndOfTape {}
   expect tape.position == 0
 }
 
