@@ -1,4 +1,4 @@
-// Where the random bits come from.
+// The caller's random bits, and how they're shared out among calls.
 
 part of exactrandom
 
@@ -25,35 +25,10 @@ pub OutOfBits is Shown {
   }
 }
 
-// A supply of bits that are independent, and as likely to be 0 as 1.
-pub trait Source {
-  type Failure
-
-  // Returns the next bytes, which may be more or fewer than are wanted. An empty list means that
-  // there are none for now.
-  next_bytes(edit self, wanted: Size) -> List<u8> fails Self.Failure
-}
-
-pub random.Rng is Source {
-  fn next_bytes(edit self, wanted: Size) -> List<u8> { @bytes(wanted) }
-}
-
-// The source of a `Bits` that has only the bytes that it's fed.
-pub data NoSource {}
-
-pub NoSource is Source {
-  fn next_bytes(edit self, _wanted: Size) -> List<u8> { [] }
-}
-
-const min_refill_bytes = 4096
-
 // The random bits that samples are made from. It can't be copied, since a copy would use the same
 // bits again.
 pub unique type Bits<S: Source + Owned> {
-  source: S,
-  // It counts what the source has given since it was last reported as stuck.
-  streak: Streak = Streak(),
-  was_ever_stuck: Bool = false,
+  reader: Reader<S>,
   tape: Tape,
   dropped: Int = 0,
   unfinished: Unfinished = Unfinished(),
@@ -83,22 +58,28 @@ spec fn Bits.is_unused(self) -> Bool {
 // Takes bits from a source, which is read a few thousand bytes ahead. A generator that the caller
 // goes on using is copied, and would give the same bits again.
 pub fn bits_from<S: Source + Owned>(take source: S) -> Bits<S> {
-  claim result.supplied() == [] and result.is_unused() and result.streak.counted == []
+  claim result.supplied() == [] and result.is_unused() and result.reader.watch.counted == []
 
-  Bits { source, tape: Tape.new([]) }
+  Bits { reader: Reader { source }, tape: Tape.new([]) }
 }
 
 // Takes bits from these bytes and no others, starting at the highest bit of the first.
 pub fn bits_of(take bytes: List<u8>) -> Bits<NoSource> {
-  claim result.supplied() == bits_in(bytes) and result.is_unused() and result.streak.counted == []
+  claim result.supplied() == bits_in(bytes)
+    and result.is_unused()
+    and result.reader.watch.counted == []
 
-  Bits { source: NoSource {}, given: proof_only(bits_in(bytes)), tape: Tape.new(bytes) }
+  Bits {
+    reader: Reader { source: NoSource {} },
+    given: proof_only(bits_in(bytes)),
+    tape: Tape.new(bytes),
+  }
 }
 
 // Adds bytes, to be used after those that are already held.
 pub fn Bits.feed(edit self, bytes: [u8]) {
   claim @supplied() == (old self).supplied() + bits_in(bytes) and @taken() == (old self).taken()
-  claim identical(@unfinished, old @unfinished) and identical(@streak, old @streak)
+  claim identical(@unfinished, old @unfinished) and identical(@reader, old @reader)
 
   // Dropping moves the unused bytes, so it waits until that costs no more than it frees.
   if @tape.position >= @tape.remaining() { @dropped += @tape.drop_used() }
@@ -113,7 +94,7 @@ pub fn Bits.used(self) -> Int { @dropped + @tape.position - @unfinished.total }
 inline fn Bits.run<S: Source + Owned, R>(edit self, step: fn(edit Tape) -> R fails EndOfTape) -> R {
   loop {
     return step(edit @tape) catch _ {
-      @refill(min_refill_bytes)
+      @refill(kept: 0)
       continue
     }
   }
@@ -162,13 +143,12 @@ fn Bits.finish_sample(edit self, draw: Draw) -> Digits {
   loop {
     invariant @is_keeping(draw, old self)
 
-    // Joining copies the bits, and there may be many draws to finish from one large supply.
-    next = @tape.front(@bytes_to_add(draw))
+    next = @tape.front(bytes_to_join(@unfinished.count(draw)))
     var joined = @unfinished.followed_by(draw, next)
     digits = joined.all_or_nothing((edit tape) => draw.run(edit tape)) catch _ {
       @unfinished.keep(draw, joined)
       @tape.skip(next.remaining())
-      if @tape.remaining() == 0 { @refill(@bytes_to_add(draw)) }
+      if @tape.remaining() == 0 { @refill(@unfinished.count(draw)) }
       continue
     }
 
@@ -178,12 +158,16 @@ fn Bits.finish_sample(edit self, draw: Draw) -> Digits {
   }
 }
 
-// Unlike other calls, a draw starts over. Doubling its bits keeps that from happening often.
-fn Bits.bytes_to_add(self, draw: Draw) -> Size {
-  max(min_refill_bytes, @unfinished.count(draw) / 8)
-}
+const min_join_bytes = 4096
 
-fn Bits.refill(edit self, wanted: Size) {
+// Joining copies the bits, and there may be many draws to finish from one large supply, so it takes
+// only some. A draw then starts over, so it takes enough to double those that the draw has kept.
+fn bytes_to_join(kept: Size) -> Size { max(min_join_bytes, kept / 8) }
+
+// Adds the source's next bytes. `kept` is how many bits the call would have to go through again.
+fn Bits.refill(edit self, kept: Size) {
+  spec before = old @reader.watch.counted
+
   claim @taken() == (old self).taken()
   claim if succeeds {
     (old self).supplied().is_prefix_of(@supplied())
@@ -191,27 +175,19 @@ fn Bits.refill(edit self, wanted: Size) {
     @supplied() == (old self).supplied()
   }
 
-  // A stuck source is reported without being asked, and the count starts again.
-  claim if ends_stuck(old @streak.counted) {
-    fails OutOfBits { is_stuck: true } and identical(@source, old @source) and @streak.counted == []
+  // It adds just the bytes that were counted, and so none if the source is stuck.
+  claim if ends_stuck(before) {
+    fails OutOfBits { is_stuck: true }
+      and identical(@reader.source, old @reader.source)
+      and @reader.watch.counted == []
   } else if succeeds {
-    (old @streak.counted).is_prefix_of(@streak.counted)
-      and @supplied()
-        == (old self).supplied() + bits_in(@streak.counted[old @streak.counted.size..])
+    before.is_prefix_of(@reader.watch.counted)
+      and @supplied() == (old self).supplied() + bits_in(@reader.watch.counted[before.size..])
   } else {
-    @streak.counted == old @streak.counted
+    @reader.watch.counted == before
   }
 
-  if @streak.is_stuck() {
-    @streak = Streak()
-    @was_ever_stuck = true
-    fail OutOfBits { is_stuck: true }
-  }
-
-  // A long draw wants to double its bits, which a caller who retries a stuck source can't afford.
-  bytes = @source.next_bytes(if @was_ever_stuck { min_refill_bytes } else { wanted })
-  if bytes.is_empty() { fail OutOfBits {} }
-  @streak.count(bytes)
+  bytes = @reader.next_bytes(kept)
   @feed(bytes)
 
   // It adds just what the source gave. This is a step, since a claim can't name a trait's member.
@@ -219,8 +195,8 @@ fn Bits.refill(edit self, wanted: Size) {
 }
 
 // This is only here for its claim: once fixed bytes have run out, nothing takes their place.
-fn refill_without_a_source(edit bits: Bits<NoSource>, wanted: Size) {
+fn refill_without_a_source(edit bits: Bits<NoSource>, kept: Size) {
   claim fails and bits.supplied() == (old bits).supplied()
 
-  bits.refill(wanted)
+  bits.refill(kept)
 }

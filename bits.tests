@@ -145,11 +145,12 @@ test "a source of endless zeros or ones is reported as stuck" {
 }
 
 // Gives these lists, one each time that it's asked, and then has no more.
-data Recording { lists: List<List<u8>>, asked: Size = 0 }
+data Recording { lists: List<List<u8>>, asked: Size = 0, wanted: List<Size> = [] }
 
 Recording is Source {
-  fn next_bytes(edit self, _wanted: Size) -> List<u8> {
+  fn next_bytes(edit self, wanted: Size) -> List<u8> {
     @asked += 1
+    @wanted.push(wanted)
     @lists.get(@asked - 1) else []
   }
 }
@@ -177,14 +178,14 @@ test "4,095 bytes that are the same aren't too many" {
 
 test "after 4,096 the source isn't asked again, and the repeat reads on" {
   var bits = bits_from(Recording { lists: [ones(4096), [64]] })
-  expect is_called_stuck(() => { _ = exponential(edit bits) }) and bits.source.asked == 1
+  expect is_called_stuck(() => { _ = exponential(edit bits) }) and bits.reader.source.asked == 1
   expect exponential(edit bits).bounds() == half_above(16_384) and bits.used() == 32_770
 }
 
 test "the count starts again after each report, so no tail is cut off" {
   var bits = bits_from(Recording { lists: List.filled(10, ones(1024)) + [[64]] })
-  expect is_called_stuck(() => { _ = exponential(edit bits) }) and bits.source.asked == 4
-  expect is_called_stuck(() => { _ = exponential(edit bits) }) and bits.source.asked == 8
+  expect is_called_stuck(() => { _ = exponential(edit bits) }) and bits.reader.source.asked == 4
+  expect is_called_stuck(() => { _ = exponential(edit bits) }) and bits.reader.source.asked == 8
   expect exponential(edit bits).bounds() == half_above(40_960) and bits.used() == 81_922
 
   var whole = bits_of(ones(10_240) + [64])
@@ -230,7 +231,7 @@ test "a source is stuck just when its own last 4,096 bytes since any report are 
 
     // No supply is enough for this, so it reads on until it fails.
     expect is_called_stuck(() => x.refine(edit bits, 1 << 56)) == is_stuck
-    expect bits.source.asked == asked and bits.tape.bytes == held
+    expect bits.reader.source.asked == asked and bits.tape.bytes == held
   }
 }
 
@@ -238,7 +239,7 @@ test "repeating a draw from a stuck source holds just one more refill each time"
   var bits = bits_from(Broken { byte: each(u8(0), u8(255)) })
   for reports in 1..=20 {
     expect is_called_stuck(() => { _ = normal(edit bits) })
-    expect bits.source.given == 4096 * reports
+    expect bits.reader.source.given == 4096 * reports
   }
 }
 
@@ -263,4 +264,13 @@ test "a list that meets a stuck source keeps its floats, and its draw reads on" 
   expect bits.used() == 56
   expect draw_floats(edit bits, :exponential, 2) == [0.3333333333333333, 16384.333333333332]
   expect bits.used() == 32_864
+}
+
+test "a long draw asks for as many bytes as it has, until its source has been stuck" {
+  // Each 0x3f rejects four candidates, so the draw goes on, and the run of 255s ends.
+  varied = ones(4095) + [0x3f]
+  var bits = bits_from(Recording { lists: [varied, varied, varied, ones(4096), varied, [64]] })
+  expect is_called_stuck(() => { _ = exponential(edit bits) })
+  _ = exponential(edit bits)
+  expect bits.reader.source.wanted == [4096, 4096, 8192, 12_288, 4096, 4096]
 }

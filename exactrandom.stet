@@ -2,7 +2,7 @@
 
 pub module
 
-part bits, lists, ranges, scaled
+part bits, lists, ranges, scaled, sources
 
 import random
 import ./core/binary { bits_in }
@@ -19,9 +19,9 @@ import ./core/range { Range, is_between }
 import ./core/ratio
 import ./core/rounding
 import ./core/scale as scales { affine_of, unscaled }
-import ./core/streak { Streak, ends_stuck }
 import ./core/tape as tapes { EndOfTape, Tape }
 import ./core/unfinished { Unfinished }
+import ./core/watch { Watch, ends_stuck }
 import ./core/wide { Wide }
 
 // An exact fraction of any size: `Ratio(4)`, `Ratio(1, 3)`, `Ratio.from_float(x)` or

@@ -8,23 +8,26 @@ pub spec fn ends_stuck(bytes: [u8]) -> Bool {
     and every i in bytes.size - 4096..bytes.size { bytes[i] == bytes[bytes.size - 1] }
 }
 
-// The run of one byte that ends all those that it has counted.
-pub type Streak {
+// It counts the bytes that a source has given since it was last reported as stuck.
+pub type Watch {
+  // The run of one byte that ends them.
   byte: u8 = 0,
   length: Size = 0,
+  // This outlasts the count, since a source that has been stuck is likely to be so still.
+  pub readonly has_reported: Bool = false,
   pub readonly counted: ProofOnly<List<u8>> = proof_only([]),
 }
   claim @length <= @counted.size
   claim every i in @counted.size - @length..@counted.size { @counted[i] == @byte }
   claim @length == @counted.size or (@length > 0 and @counted[@counted.size - @length - 1] != @byte)
 
-pub fn Streak.new() -> Streak {
+pub fn Watch.new() -> Watch {
   claim result.counted == []
 
-  Streak {}
+  Watch {}
 }
 
-pub fn Streak.count(edit self, bytes: [u8]) {
+pub fn Watch.count(edit self, bytes: [u8]) {
   claim @counted == old @counted + bytes
 
   last = bytes.last() else return
@@ -38,8 +41,12 @@ pub fn Streak.count(edit self, bytes: [u8]) {
   @counted = proof_only(@counted + bytes)
 }
 
-pub fn Streak.is_stuck(self) -> Bool {
-  claim result == ends_stuck(@counted)
+// Whether to report the source as stuck. If so, the count starts again, so that a repeat reads on.
+pub fn Watch.take_report(edit self) -> Bool {
+  claim result == ends_stuck(old @counted)
+  claim @counted == if result { [] } else { old @counted }
 
-  @length >= stuck_length
+  if @length < stuck_length { return false }
+  self = Watch { has_reported: true }
+  true
 }
