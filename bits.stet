@@ -140,19 +140,38 @@ fn Bits.finish_sample(edit self, draw: Draw) -> Digits {
   claim if succeeds and draw is :within(asked) { asked.encloses(result) }
   claim if fails { @is_keeping(draw, old self) and @tape.remaining() == 0 }
 
-  loop {
-    invariant @is_keeping(draw, old self)
+  var kept = @unfinished.exchange(draw, Tape.new([]))
+  @draw_after(edit kept, draw) catch e {
+    _ = @unfinished.exchange(draw, kept)
+    fail e
+  }
+}
 
-    next = @tape.front(bytes_to_join(@unfinished.count(draw)))
-    var joined = @unfinished.followed_by(draw, next)
+// Draws from the bits that were kept, and then from new ones. If it runs out, it keeps those too.
+fn Bits.draw_after(edit self, edit kept: Tape, draw: Draw) -> Digits {
+  claim @tape.follows(old @tape) and identical(@unfinished, old @unfinished)
+  claim if succeeds {
+    draw.gives(result, (old kept).unread() + @tape.taken_since(old @tape)) and kept.unread() == []
+  } else {
+    kept.unread() == (old kept).unread() + @tape.taken_since(old @tape) and @tape.remaining() == 0
+  }
+
+  claim if succeeds and draw is :within(asked) { asked.encloses(result) }
+
+  loop {
+    invariant @tape.follows(old @tape) and identical(@unfinished, old @unfinished)
+    invariant kept.unread() == (old kept).unread() + @tape.taken_since(old @tape)
+
+    next = @tape.front(bytes_to_join(kept.remaining()))
+    var joined = kept.followed_by(next)
     digits = joined.all_or_nothing((edit tape) => draw.run(edit tape)) catch _ {
-      @unfinished.keep(draw, joined)
+      kept = joined
       @tape.skip(next.remaining())
-      if @tape.remaining() == 0 { @refill(@unfinished.count(draw)) }
+      if @tape.remaining() == 0 { @refill(kept.remaining()) }
       continue
     }
 
-    @unfinished.keep(draw, Tape.new([]))
+    kept = Tape.new([])
     @tape.skip(next.remaining() - joined.remaining())
     return digits
   }

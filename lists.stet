@@ -5,8 +5,6 @@ part of exactrandom
 // `:exponential`, with mean 1, or `:normal`, with mean 0 and standard deviation 1.
 pub type Curve = curves.Curve
 
-const min_list_room = 256
-
 // Gives just what drawing a sample and rounding it, `count` times over, would give from these bits.
 // With a limit, each is drawn from that range, which is in the scaled units.
 //
@@ -94,48 +92,17 @@ fn Bits.finish_list(edit self, request: ListRequest) -> List<F64> {
   claim if succeeds { @gave_list(result, request, old self) }
   claim if fails { request.count > 0 and @is_keeping_list(request, old self) }
 
-  Progress { floats: drawn, kept, sample, dealt } = @unfinished.resume(request)
-  var list = drawn, unrounded = sample
-
-  // A single draw may be unfinished too. Either would be biased if it finished the other's draw.
-  set_aside = @unfinished.exchange(request.draw, kept)
-  spec first = @stage(request, list, unrounded)
-  @fill(request, edit list, edit unrounded) catch e {
-    proof list_request.advancing(
-      request,
-      first,
-      @stage(request, list, unrounded),
-      dealt,
-      @tape,
-      old @tape,
-    )
-    own = @unfinished.exchange(request.draw, set_aside)
-    spec all = dealt + @tape.taken_since(old @tape)
-    @unfinished.suspend(request, Progress {
-      floats: list,
-      kept: own,
-      sample: unrounded,
-      dealt: proof_only(all),
-    })
-
+  var progress = @unfinished.resume(request)
+  spec (first, dealt) = (progress.stage(), progress.dealt)
+  @fill(request, edit progress) catch e {
+    proof list_request.advancing(request, first, progress.stage(), dealt, @tape, old @tape)
+    progress.dealt = proof_only(dealt + @tape.taken_since(old @tape))
+    @unfinished.suspend(request, progress)
     fail e
   }
 
-  proof list_request.advancing(
-    request,
-    first,
-    @stage(request, list, unrounded),
-    dealt,
-    @tape,
-    old @tape,
-  )
-  _ = @unfinished.exchange(request.draw, set_aside)
-  list
-}
-
-// How far a list has got, while its draw's bits are where a single draw's would be.
-spec fn Bits.stage(self, request: ListRequest, list: [F64], sample: Digits?) -> Stage {
-  Stage { floats: list, kept: @unfinished.kept_by(request.draw), sample }
+  proof list_request.advancing(request, first, progress.stage(), dealt, @tape, old @tape)
+  progress.floats
 }
 
 // Whether just the bits that were taken since `start` brought a list from one stage to another.
@@ -148,100 +115,107 @@ spec fn Bits.advanced<S: Source + Owned>(
 ) -> Bool {
   request.advanced(from, to, @tape, start.tape)
     and request.has_room(to)
-    and @unfinished.differs_only_in(request.draw, start.unfinished)
+    and identical(@unfinished, start.unfinished)
 }
 
-// Finishes rounding any sample that was left, and then draws and rounds the rest.
-fn Bits.fill(edit self, request: ListRequest, edit list: List<F64>, edit unrounded: Digits?) {
-  spec first = (old self).stage(request, old list, old unrounded)
+fn Bits.fill(edit self, request: ListRequest, edit progress: Progress) {
+  proved require request.has_room(progress.stage())
+  claim @advanced(request, (old progress).stage(), progress.stage(), old self)
+  claim succeeds == (progress.floats.size == request.count)
 
-  proved require request.has_room(@stage(request, list, unrounded))
-  claim @advanced(request, first, @stage(request, list, unrounded), old self)
-  claim succeeds == (list.size == request.count)
+  @finish_float(request, edit progress)
 
-  is_scaled = request.affine != unscaled
-  if unrounded.take() is some(x) {
-    @add_rounded(x, request, is_scaled, edit list, edit unrounded)
+  // Choosing how to draw and round each float would add up to a tenth to the quickest lists. So
+  // they get their own copy of the loop, in which those choices are constants.
+  if request.draw is :plain(curve) and request.affine == unscaled {
+    plain = ListRequest { ..request, draw: :plain(curve), affine: unscaled }
+    prove identical(plain, request)
+    prove @advanced(plain, (old progress).stage(), progress.stage(), old self)
+    @add_floats(plain, edit progress)
+  } else {
+    @add_floats(request, edit progress)
+  }
+}
+
+// Finishes the draw or the rounding that the list was in, if it ran out in one.
+fn Bits.finish_float(edit self, request: ListRequest, edit progress: Progress) {
+  spec first = (old progress).stage()
+
+  proved require request.has_room(progress.stage())
+  claim @advanced(request, first, progress.stage(), old self)
+  claim if succeeds { progress.is_between_floats() } else { progress.floats.size < request.count }
+
+  if progress.kept.remaining() > 0 {
+    progress.sample = @draw_after(edit progress.kept, request.draw)
   }
 
-  while list.size < request.count {
-    // Room is made in steps, since the count may be far more than there are bits for. They end at
-    // powers of two, so that a list which keeps running out isn't moved each time.
-    goal = min(max(1 << list.size.bit_width(), min_list_room), request.count)
-    list.reserve_exact(goal - list.size)
+  prove @advanced(request, first, progress.stage(), old self)
+  if progress.sample.take() is some(x) { @add_rounded(x, request, edit progress) }
+}
 
-    // The quickest draw has a loop of its own, since choosing each time would add a tenth to it.
-    if request.draw is :plain(:exponential) and not is_scaled {
-      while list.size < goal {
-        invariant unrounded is none
-          and @advanced(request, first, @stage(request, list, none), old self)
+inline fn Bits.add_floats(edit self, request: ListRequest, edit progress: Progress) {
+  spec first = (old progress).stage()
 
-        @add_float(:plain(:exponential), request, false, edit list, edit unrounded)
-      }
-    } else {
-      while list.size < goal {
-        invariant unrounded is none
-          and @advanced(request, first, @stage(request, list, none), old self)
+  proved require request.has_room(progress.stage()), progress.is_between_floats()
+  claim @advanced(request, first, progress.stage(), old self)
+  claim succeeds == (progress.floats.size == request.count)
 
-        @add_float(request.draw, request, is_scaled, edit list, edit unrounded)
-      }
+  while progress.floats.size < request.count {
+    room = progress.make_room(request.count)
+    while progress.floats.size < room {
+      invariant progress.is_between_floats()
+        and @advanced(request, first, progress.stage(), old self)
+
+      @add_float(request, edit progress)
     }
   }
 }
 
-// `draw` and `is_scaled` repeat what `request` says, so that a loop can give them as constants.
-inline fn Bits.add_float(
-  edit self,
-  draw: Draw,
-  request: ListRequest,
-  is_scaled: Bool,
-  edit list: List<F64>,
-  edit unrounded: Digits?,
-) {
-  spec first = (old self).stage(request, old list, none)
+inline fn Bits.add_float(edit self, request: ListRequest, edit progress: Progress) {
+  spec first = (old progress).stage()
 
-  proved require list.size < request.count, unrounded is none
-  proved require identical(draw, request.draw), is_scaled == (request.affine != unscaled)
-  claim @advanced(request, first, @stage(request, list, unrounded), old self)
-  claim list.size == old list.size + Int(succeeds) and (fails or unrounded is none)
+  proved require progress.floats.size < request.count, progress.is_between_floats()
+  claim @advanced(request, first, progress.stage(), old self)
+  claim progress.floats.size == old progress.floats.size + Int(succeeds)
+  claim fails or progress.is_between_floats()
 
-  x = @sample(draw)
-  prove @advanced(request, first, @stage(request, list, x), old self)
-  @add_rounded(x, request, is_scaled, edit list, edit unrounded)
+  x = @tape.all_or_nothing((edit tape) => request.draw.run(edit tape)) catch _ {
+    @draw_after(edit progress.kept, request.draw)
+  }
+
+  prove @advanced(request, first, progress.stage_with(x), old self)
+  @add_rounded(x, request, edit progress)
 }
 
-// If the bits run out, it leaves the sample in `unrounded`.
+// If the bits run out, it leaves the sample in `progress`.
 inline fn Bits.add_rounded(
   edit self,
   take x: Digits,
   request: ListRequest,
-  is_scaled: Bool,
-  edit list: List<F64>,
-  edit unrounded: Digits?,
+  edit progress: Progress,
 ) {
-  spec first = (old self).stage(request, old list, old x)
+  spec first = (old progress).stage_with(old x)
 
-  proved require request.has_room(@stage(request, list, x)),
-    unrounded is none,
-    is_scaled == (request.affine != unscaled)
-  claim @advanced(request, first, @stage(request, list, unrounded), old self)
-  claim list.size == old list.size + Int(succeeds) and succeeds == (unrounded is none)
+  proved require progress.floats.size < request.count, progress.is_between_floats()
+  claim @advanced(request, first, progress.stage(), old self)
+  claim progress.floats.size == old progress.floats.size + Int(succeeds)
+  claim succeeds == progress.is_between_floats()
 
   encoded = @run((edit tape) => {
     invariant x.drew(old x, @tape, old @tape) and identical(@unfinished, old @unfinished)
 
-    if is_scaled {
-      quick.to_float(edit x, request.affine, :f64, request.mode, edit tape)
-    } else {
+    if request.affine == unscaled {
       quick.unscaled_to_float(edit x, :f64, request.mode, edit tape)
+    } else {
+      quick.to_float(edit x, request.affine, :f64, request.mode, edit tape)
     }
   }) catch e {
-    unrounded = x
+    progress.sample = x
     fail e
   }
 
-  prove @advanced(request, first, @stage(request, list, x), old self)
-  spec settled = @stage(request, list, x)
-  list.push(F64.from_bits(encoded))
-  proof list_request.stepping(request, settled, @stage(request, list, none), @tape, @tape)
+  spec settled = progress.stage_with(x)
+  prove @advanced(request, first, settled, old self)
+  progress.floats.push(F64.from_bits(encoded))
+  proof list_request.stepping(request, settled, progress.stage(), @tape, @tape)
 }

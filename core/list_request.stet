@@ -21,6 +21,18 @@ pub data Progress {
   dealt: ProofOnly<List<u8>> = proof_only([]),
 }
 
+const min_room = 256
+
+// Makes room for more of a list's floats, and returns how many it then has room for.
+//
+// It's made in steps, since the count may be far more than there are bits for. They end at powers
+// of two, so that a list which keeps running out isn't moved each time.
+pub inline fn Progress.make_room(edit self, count: Size) -> Size {
+  room = min(max(1 << @floats.size.bit_width(), min_room), count)
+  @floats.reserve_exact(room - @floats.size)
+  room
+}
+
 // Whether the first of these bits make one draw, and x is that sample with the rest as its digits.
 pub spec fn ListRequest.samples(self, x: Digits, bits: [u8]) -> Bool {
   opaque
@@ -59,6 +71,11 @@ pub spec data Stage { floats: List<F64>, kept: List<u8>, sample: Digits? }
 pub spec fn Progress.stage(self) -> Stage {
   Stage { floats: @floats, kept: @kept.unread(), sample: @sample }
 }
+
+// The stage once its next float's sample has been drawn.
+pub spec fn Progress.stage_with(self, x: Digits) -> Stage { Stage { ..@stage(), sample: x } }
+
+pub spec fn Progress.is_between_floats(self) -> Bool { @kept.remaining() == 0 and @sample is none }
 
 // Whether the first of these bits give a stage's floats, and the rest have gone to its next one.
 pub spec fn ListRequest.reaches(self, stage: Stage, bits: [u8]) -> Bool {

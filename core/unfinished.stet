@@ -64,34 +64,20 @@ pub inline fn Unfinished.count(self, draw: Draw) -> Size {
   }
 }
 
-// A tape that has the bits that a draw is keeping, and then the unread bits of `next`.
-pub fn Unfinished.followed_by(self, draw: Draw, next: Tape) -> Tape {
-  claim result.unread() == @kept_by(draw) + next.unread()
-
-  match draw {
-    :plain(curve) => @plain[Int(curve)].followed_by(next)
-    :within(range) => if @ranges.get(range) is some(tape) { tape.followed_by(next) } else { next }
-  }
-}
-
-// Has a draw keep this tape's unread bits, in place of those that it had.
-pub fn Unfinished.keep(edit self, draw: Draw, take tape: Tape) {
-  claim @kept_by(draw) == tape.unread() and @differs_only_in(draw, old self)
-
-  @total += tape.remaining() - @count(draw)
-  _ = @exchange(draw, tape)
-}
-
-// The same, but it returns the bits that the draw had. They're still unfinished, and in the total.
+// Has a draw keep this tape's unread bits, and returns those that it had.
 pub fn Unfinished.exchange(edit self, draw: Draw, take tape: Tape) -> Tape {
   claim @kept_by(draw) == tape.unread() and @differs_only_in(draw, old self)
   claim result.unread() == (old self).kept_by(draw)
 
-  match draw {
+  added = tape.remaining()
+  earlier = match draw {
     :plain(curve) => replace(edit @plain[Int(curve)], tape)
-    :within(range) if tape.remaining() == 0 => @ranges.swap_remove(range) else Tape.new([])
+    :within(range) if added == 0 => @ranges.swap_remove(range) else Tape.new([])
     :within(range) => @ranges.put(range, tape) else Tape.new([])
   }
+
+  @total += added - earlier.remaining()
+  earlier
 }
 
 // Hands over what a list was keeping, which is nothing unless it ran out.
@@ -100,7 +86,9 @@ pub fn Unfinished.resume(edit self, request: ListRequest) -> Progress {
     and request.reaches(result.stage(), result.dealt)
   claim @dealt_to_list(request) == [] and @differs_only_in_list(request, old self)
 
-  @lists.swap_remove(request) else Progress {}
+  progress = @lists.swap_remove(request) else return Progress {}
+  @total -= progress.kept.remaining()
+  progress
 }
 
 pub fn Unfinished.suspend(edit self, request: ListRequest, take progress: Progress) {
@@ -108,6 +96,7 @@ pub fn Unfinished.suspend(edit self, request: ListRequest, take progress: Progre
   claim @dealt_to_list(request) == progress.dealt and @differs_only_in_list(request, old self)
 
   if progress.floats.size > 0 or progress.kept.remaining() > 0 or progress.sample is not none {
+    @total += progress.kept.remaining()
     @lists[request] = progress
   }
 }
