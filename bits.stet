@@ -2,6 +2,8 @@
 
 part of exactrandom
 
+import hint
+
 // A call needed more random bits than there were. Nothing is lost: supply more and repeat just that
 // call, on the same sample, and it gives the answer that it would have given had they been there
 // from the start. Dropping a sample whose rounding or comparison ran out biases the results.
@@ -140,6 +142,8 @@ fn Bits.finish_sample(edit self, draw: Draw) -> Digits {
   claim if succeeds and draw is :within(asked) { asked.encloses(result) }
   claim if fails { @is_keeping(draw, old self) and @tape.remaining() == 0 }
 
+  // It's seldom needed, and a copy in each caller would slow the usual draw.
+  hint.no_inline()
   var kept = @unfinished.exchange(draw, Tape.new([]))
   @draw_after(edit kept, draw) catch e {
     _ = @unfinished.exchange(draw, kept)

@@ -27,7 +27,7 @@ pub fn draw_floats<S: Source + Owned>(
 
   spec asked = ListRequest {
     draw: if above is none and below is none { :plain(curve) } else { :within(range_asked) },
-    affine: range_asked.affine,
+    scale: if range_asked.affine == unscaled { none } else { range_asked.affine },
     mode,
     count,
   }
@@ -51,7 +51,12 @@ pub fn draw_floats<S: Source + Owned>(
   }
 
   if draw is :within(limits) and limits.refusal() is some(reason) { fail reason }
-  bits.finish_list(ListRequest { draw, affine, mode, count })
+  bits.finish_list(ListRequest {
+    draw,
+    scale: if affine == unscaled { none } else { affine },
+    mode,
+    count,
+  })
 }
 
 // The bits that a list has had since the supply was `start`: those that it had taken before it ran
@@ -125,10 +130,10 @@ fn Bits.fill(edit self, request: ListRequest, edit progress: Progress) {
 
   @finish_float(request, edit progress)
 
-  // Choosing how to draw and round each float would add up to a tenth to the quickest lists. So
+  // Choosing how to draw and round each float would add a twentieth to the quickest lists. So
   // they get their own copy of the loop, in which those choices are constants.
-  if request.draw is :plain(curve) and request.affine == unscaled {
-    plain = ListRequest { ..request, draw: :plain(curve), affine: unscaled }
+  if request.draw is :plain(curve) and request.scale is none {
+    plain = ListRequest { ..request, draw: :plain(curve), scale: none }
     prove identical(plain, request)
     prove @advanced(plain, (old progress).stage(), progress.stage(), old self)
     @add_floats(plain, edit progress)
@@ -204,10 +209,9 @@ inline fn Bits.add_rounded(
   encoded = @run((edit tape) => {
     invariant x.drew(old x, @tape, old @tape) and identical(@unfinished, old @unfinished)
 
-    if request.affine == unscaled {
-      quick.unscaled_to_float(edit x, :f64, request.mode, edit tape)
-    } else {
-      quick.to_float(edit x, request.affine, :f64, request.mode, edit tape)
+    match request.scale {
+      some(affine) => quick.to_float(edit x, affine, :f64, request.mode, edit tape)
+      none => quick.unscaled_to_float(edit x, :f64, request.mode, edit tape)
     }
   }) catch e {
     progress.sample = x

@@ -129,7 +129,7 @@ pub proof fn listed_floats_come_from_their_range(
 
 spec fn rounds_from_range(request: ListRequest, float: F64) -> Bool {
   any value: Fraction {
-    Format.f64.rounds(request.affine.at(value), float.bits(), request.mode)
+    Format.f64.rounds(request.affine().at(value), float.bits(), request.mode)
       and if request.draw is :within(range) { range.has(value) } else { true }
   }
 }
@@ -141,7 +141,7 @@ proof fn one_float_comes_from_its_range(request: ListRequest, float: F64, bits: 
   unfold request.gives_one(float, bits)
   prove every x: Digits {
     if request.samples(x, bits)
-        and floats.surely_rounds_to(x, request.affine, :f64, float.bits(), request.mode) {
+        and floats.surely_rounds_to(x, request.affine(), :f64, float.bits(), request.mode) {
       rounds_from_range(request, float)
     }
   } by {

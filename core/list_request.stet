@@ -5,11 +5,14 @@ part proofs/list_request
 import ./digits { Digits }
 import ./draw { Draw }
 import ./floats { surely_rounds_to }
-import ./scale { Affine }
+import ./scale { Affine, unscaled }
 import ./tape as tapes { Tape }
 
-// Each of its floats is drawn, scaled and rounded in the same way.
-pub data ListRequest { draw: Draw, affine: Affine, mode: Round, count: Size }
+// Each of its floats is drawn, scaled and rounded in the same way. A scale that changes nothing is
+// always none, so that it's the same list as one with no scale, and is as quick.
+pub data ListRequest { draw: Draw, scale: Affine?, mode: Round, count: Size }
+
+pub spec fn ListRequest.affine(self) -> Affine { @scale else unscaled }
 
 // The next float is either still being drawn, and has `kept` some bits, or is a `sample` that's
 // still being rounded.
@@ -61,7 +64,7 @@ pub spec fn ListRequest.gives_one(self, float: F64, bits: [u8]) -> Bool {
   opaque
 
   any x: Digits {
-    @samples(x, bits) and surely_rounds_to(x, @affine, :f64, float.bits(), @mode)
+    @samples(x, bits) and surely_rounds_to(x, @affine(), :f64, float.bits(), @mode)
   }
 }
 

@@ -18,7 +18,7 @@ test "each draw keeps its own bits, and one that has none takes no room" {
 
 test "a list that has drawn nothing takes no room, and nor does one that's resumed" {
   var unfinished = Unfinished()
-  request = ListRequest { draw: :plain(:normal), affine: unscaled, mode: :half_even, count: 5 }
+  request = ListRequest { draw: :plain(:normal), scale: none, mode: :half_even, count: 5 }
   unfinished.suspend(request, Progress {})
   expect unfinished.lists.is_empty()
   unfinished.suspend(request, Progress { floats: [0.5] })
@@ -27,7 +27,7 @@ test "a list that has drawn nothing takes no room, and nor does one that's resum
 
 test "the bits that a list's draw has kept are in the total until the list is resumed" {
   var unfinished = Unfinished()
-  request = ListRequest { draw: :plain(:normal), affine: unscaled, mode: :half_even, count: 5 }
+  request = ListRequest { draw: :plain(:normal), scale: none, mode: :half_even, count: 5 }
   unfinished.suspend(request, Progress { kept: Tape.new([1, 2]) })
   expect unfinished.total == 16 and unfinished.count(request.draw) == 0
   expect unfinished.resume(request).kept.bytes == [1, 2] and unfinished.total == 0

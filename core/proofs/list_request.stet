@@ -46,7 +46,7 @@ pub spec fn ListRequest.steps(self, from: Stage, to: Stage, bits: [u8]) -> Bool 
       and identical(to.floats[..to.floats.size - 1], from.floats)
       and bits == []
       and to.kept == []
-      and surely_rounds_to(x, @affine, :f64, last.bits(), @mode)
+      and surely_rounds_to(x, @affine(), :f64, last.bits(), @mode)
   }
 }
 
