@@ -82,18 +82,28 @@ pub fn is_less(
 
   claim if fails { tape.remaining() == 0 and overlap(x, x_affine, y, y_affine) }
 
-  loop {
+  race(edit x, edit y, edit tape, (first, second) => {
     invariant Pair { x, y, tape }.drew(start)
 
-    (a, b) = (x_affine.interval(x), y_affine.interval(y))
-    (left, right) = (a.aligned_with(b), b.aligned_with(a))
+    (a, b) = (x_affine.interval(first), y_affine.interval(second))
     proof aligning_keeps_order(a, b)
     proof aligning_keeps_order(b, a)
+    (a, b)
+  })
+}
+
+// Draws digits until the intervals that x and y give are apart, and says whether x's is the lower.
+pub inline fn race(
+  edit x: Digits,
+  edit y: Digits,
+  edit tape: Tape,
+  intervals_of: fn(Digits, Digits) -> (Interval, Interval),
+) -> Bool fails EndOfTape {
+  loop {
+    (a, b) = intervals_of(x, y)
+    (left, right) = (a.aligned_with(b), b.aligned_with(a))
     if left.high.is_at_most(right.low) { return true }
     if right.high.is_at_most(left.low) { return false }
-
-    prove y_affine.lower(y).is_less(x_affine.upper(x))
-    prove x_affine.lower(x).is_less(y_affine.upper(y))
 
     // A digit of the wider one is likelier to settle it.
     if right.width().is_at_most(left.width()) {

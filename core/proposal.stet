@@ -5,6 +5,7 @@
 // when a new exponential number is above g. That takes only a comparison.
 
 import ./arithmetic { multiplying_keeps_order }
+import ./compare
 import ./curve as curves { Curve }
 import ./digits { Digits }
 import ./fraction { Fraction }
@@ -90,17 +91,12 @@ fn Proposal.passes(self, edit x: Digits, edit tape: Tape) -> Bool fails EndOfTap
   claim tape.position >= old tape.position
 
   var bar = Curve.exponential.draw(edit tape)
-  loop {
-    (a, b) = (@gap(x), unscaled.interval(bar))
-    (left, right) = (a.aligned_with(b), b.aligned_with(a))
-    if left.high.is_at_most(right.low) { return true }
-    if right.high.is_at_most(left.low) { return false }
-    if right.width().is_at_most(left.width()) {
-      x.extend_to(edit tape, x.count() + 1)
-    } else {
-      bar.extend_to(edit tape, bar.count() + 1)
-    }
-  }
+  compare.race(
+    edit x,
+    edit bar,
+    edit tape,
+    (candidate, height) => (@gap(candidate), unscaled.interval(height)),
+  )
 }
 
 // Where g lies, whatever x's other digits turn out to be. It grows with x, since the curve falls at
