@@ -137,10 +137,7 @@ inline fn Format.round_end(self, end: End, mode: Round) -> Rounded {
   claim result.is_negative == end.is_negative and result.magnitude <= @infinity_bits()
   claim any halves: u64 { @is_end_rounded(end, halves, result, mode) }
 
-  if end.top.is_zero() {
-    zero = @round(end.is_negative, 0, @min_exponent, mode)
-    return zero
-  }
+  if end.top.is_zero() { return @round(end.is_negative, 0, @min_exponent, mode) }
 
   // This is the exponent of the last place, or one less.
   guess = max(end.top.bit_width() - end.divisor.bit_width() - end.shift - @precision, @min_exponent)
@@ -152,8 +149,7 @@ inline fn Format.round_end(self, end: End, mode: Round) -> Rounded {
 
   proof dropping_excess(halves, @precision, excess)
   proof coarser_units(end, halves, guess - 1, halves >> excess, excess)
-  rounded = @round(end.is_negative, halves >> excess, guess + excess, mode)
-  rounded
+  @round(end.is_negative, halves >> excess, guess + excess, mode)
 }
 
 // Returns the bits of the float that x rounds to, once it's scaled.

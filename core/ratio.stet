@@ -67,8 +67,7 @@ pub fn Ratio.from_float(x: F64) -> Ratio fails BadNumber {
 
   if not x.is_finite() { fail :not_finite }
   (significand, exponent) = Format.f64.decode(x.bits())
-  ratio = Ratio.reduced(Wide(significand).shl(max(exponent, 0)), Wide(1).shl(max(-exponent, 0)))
-  ratio
+  Ratio.reduced(Wide(significand).shl(max(exponent, 0)), Wide(1).shl(max(-exponent, 0)))
 }
 
 pub fn Ratio.numerator(self) -> Integer {

@@ -182,7 +182,7 @@ pub fn Wide.split_twos(self) -> (Wide, Size) {
 
   twos = @to_big().magnitude.trailing_zeros() else panic("zero has no odd part")
   odd = @shr(twos)
-  if odd.shl(twos) != self { panic("a common factor divides exactly") }
+  if odd.shl(twos) != self { panic("a number is its odd part times its twos") }
   (odd, twos)
 }
 
