@@ -2,8 +2,6 @@
 
 part of exactrandom
 
-import hint
-
 // A call needed more random bits than there were. Nothing is lost: supply more and repeat just that
 // call, on the same sample, and it gives the answer that it would have given had they been there
 // from the start. Dropping a sample whose rounding or comparison ran out biases the results.

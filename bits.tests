@@ -1,3 +1,5 @@
+import ./tests/helpers/sources { Broken, Flaky, Recording, SystemRandom, Unplugged }
+
 test "bytes that are fed follow those that are left" {
   var bits = bits_of([0xab, 0xcd])
   expect bits.run((edit tape) => tape.read(12)) == 0xabc
@@ -26,27 +28,17 @@ test "a supply that's topped up gives its bytes in order, and holds at most twic
   }
 }
 
-data Unplugged {}
-data Device { calls: Int = 0 }
-
-// Gives one byte at a time, and fails on its second call.
-Device is Source {
-  fn next_bytes(edit self, _wanted: Size) -> List<u8> fails Unplugged {
-    @calls += 1
-    if @calls == 2 { fail Unplugged {} }
-    [u8(@calls)]
-  }
-}
+// It gives 1, fails once, and then gives 3, 4, 5 and so on.
+fn device() -> Flaky { Flaky { bytes: [1, 3, 4, 5, 6, 7, 8, 9, 10], outages: 1 } }
 
 test "a source's failure reaches the caller, and loses no bits" {
-  var bits = bits_from(Device {})
+  var bits = bits_from(device())
   expect bits.run((edit tape) => tape.read(24)) fails Unplugged {}
   expect bits.run((edit tape) => tape.read(24)) == 0x01_03_04
 }
 
 test "a draw that a source's failure stops keeps its bits from other calls, and then goes on" {
-  // The source gives 0b0000_0001, fails, and then gives 3, 4, 5 and so on.
-  var bits = bits_from(Device {}), whole = bits_of([1, 4, 5, 6, 7, 8, 9, 10])
+  var bits = bits_from(device()), whole = bits_of([1, 4, 5, 6, 7, 8, 9, 10])
   expect exponential(edit bits) fails Unplugged {}
   expect bits.run((edit tape) => tape.read(8)) == 3
   expect "{exponential(edit bits)}" == "{exponential(edit whole)}"
@@ -79,13 +71,6 @@ test "draws from a generator are those from its bytes, across refills" {
   }
 }
 
-data SystemRandom {}
-
-// `Random.bytes` panics if it's asked for over a megabyte.
-SystemRandom is Source {
-  fn next_bytes(edit self, wanted: Size) -> List<u8> { Random.bytes(wanted) }
-}
-
 test "the system's generator can be asked for what's wanted, however many digits are" {
   set_time_limit(120s)
   var bits = bits_from(SystemRandom {})
@@ -112,19 +97,6 @@ test "however many digits a call needs, it reads under one refill ahead" (
   expect bits.tape.remaining() < 8 * min_refill_bytes
 }
 
-data NeverNoticed {}
-data Broken { byte: u8, is_trickle: Bool = false, given: Size = 0 }
-
-// It stands for an endless source, but gives up before a call that goes on asking fills memory.
-Broken is Source {
-  fn next_bytes(edit self, wanted: Size) -> List<u8> fails NeverNoticed {
-    if @given >= 100_000 { fail NeverNoticed {} }
-    count = if @is_trickle { 1 } else { wanted }
-    @given += count
-    List.filled(count, @byte)
-  }
-}
-
 fn is_called_stuck<E>(call: fn() fails OutOfBits | E) -> Bool fails E {
   call() catch OutOfBits(e) {
     expect e.is_stuck == "{e}".contains("is stuck")
@@ -142,17 +114,6 @@ test "a source of endless zeros or ones is reported as stuck" {
   expect is_called_stuck(() => { _ = draw_floats(edit zeros, :normal, 10) })
   expect is_called_stuck(() => { _ = x.is_less_than(edit zeros, edit y) })
   expect is_called_stuck(() => { _ = exponential(edit ones) })
-}
-
-// Gives these lists, one each time that it's asked, and then has no more.
-data Recording { lists: List<List<u8>>, asked: Size = 0, wanted: List<Size> = [] }
-
-Recording is Source {
-  fn next_bytes(edit self, wanted: Size) -> List<u8> {
-    @asked += 1
-    @wanted.push(wanted)
-    @lists.get(@asked - 1) else []
-  }
 }
 
 fn ones(count: Size) -> List<u8> { List.filled(count, u8(255)) }
@@ -178,14 +139,14 @@ test "4,095 bytes that are the same aren't too many" {
 
 test "after 4,096 the source isn't asked again, and the repeat reads on" {
   var bits = bits_from(Recording { lists: [ones(4096), [64]] })
-  expect is_called_stuck(() => { _ = exponential(edit bits) }) and bits.reader.source.asked == 1
+  expect is_called_stuck(() => { _ = exponential(edit bits) }) and bits.reader.source.asked() == 1
   expect exponential(edit bits).bounds() == half_above(16_384) and bits.used() == 32_770
 }
 
 test "the count starts again after each report, so no tail is cut off" {
   var bits = bits_from(Recording { lists: List.filled(10, ones(1024)) + [[64]] })
-  expect is_called_stuck(() => { _ = exponential(edit bits) }) and bits.reader.source.asked == 4
-  expect is_called_stuck(() => { _ = exponential(edit bits) }) and bits.reader.source.asked == 8
+  expect is_called_stuck(() => { _ = exponential(edit bits) }) and bits.reader.source.asked() == 4
+  expect is_called_stuck(() => { _ = exponential(edit bits) }) and bits.reader.source.asked() == 8
   expect exponential(edit bits).bounds() == half_above(40_960) and bits.used() == 81_922
 
   var whole = bits_of(ones(10_240) + [64])
@@ -231,7 +192,7 @@ test "a source is stuck just when its own last 4,096 bytes since any report are 
 
     // No supply is enough for this, so it reads on until it fails.
     expect is_called_stuck(() => x.refine(edit bits, 1 << 56)) == is_stuck
-    expect bits.reader.source.asked == asked and bits.tape.bytes == held
+    expect bits.reader.source.asked() == asked and bits.tape.bytes == held
   }
 }
 

@@ -4,6 +4,7 @@ pub module
 
 part bits, lists, ranges, scaled, sources
 
+import hint
 import random
 import ./core/binary { bits_in }
 import ./core/compare

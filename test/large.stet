@@ -3,10 +3,11 @@
 
 import big { Integer }
 import exactrandom {
-  OutOfBits, Ratio, Sample, Scale, Source, bits_from, bits_of, draw_floats, exponential, normal,
-  normal_within,
+  Bits, OutOfBits, Ratio, Sample, Scale, Source, bits_from, bits_of, draw_floats, exponential,
+  normal, normal_within,
 }
 import random
+import ../tests/helpers/sources { Broken, Trickle }
 
 data TooSlow {}
 
@@ -18,15 +19,12 @@ fn is_quick<E>(name: Str, call: fn() fails E, time_limit: Duration = 10s) -> Boo
   elapsed < time_limit
 }
 
-// Gives one byte at a time, so a call that runs out is repeated as often as it can be.
-data Trickle { rng: random.Rng = random.new(1) }
-
-Trickle is Source {
-  fn next_bytes(edit self, _wanted: Size) -> List<u8> { @rng.bytes(1) }
+fn trickle(seed: Int) -> Bits<Trickle<random.Rng>> {
+  bits_from(Trickle { source: random.new(seed) })
 }
 
 fn long_sample() -> Sample {
-  var bits = bits_from(Trickle {})
+  var bits = trickle(1)
   var x = normal(edit bits)
   x.refine(edit bits, 3_000_000)
   x
@@ -53,14 +51,14 @@ fn bound_a_long_sample() {
 }
 
 fn compare_and_round_a_long_sample() {
-  var x = long_sample().scaled(thirds()), bits = bits_from(Trickle { rng: random.new(2) })
+  var x = long_sample().scaled(thirds()), bits = trickle(2)
   var y = normal(edit bits).scaled(thirds())
   _ = (x.is_above(edit bits, Ratio(1, 3)), x.is_less_than(edit bits, edit y))
   _ = (x.to_int(edit bits), x.to_float(edit bits), x.to_decimal(edit bits, 10))
 }
 
 fn round_to_many_places() {
-  var bits = bits_from(Trickle {})
+  var bits = trickle(1)
   _ = normal(edit bits).to_decimal(edit bits, 200_000)
 }
 
@@ -83,7 +81,7 @@ fn draw_with_new_limits() {
 }
 
 fn draw_between_long_limits() {
-  var bits = bits_from(Trickle {})
+  var bits = trickle(1)
   (huge, one) = (Integer.from_int(10).pow(100_000), Integer.from_int(1))
   _ = normal_within(edit bits, Ratio(1, 3), Ratio.from_big(huge.add_int(3), huge.mul_int(3)))
   _ = normal_within(edit bits, Ratio.from_big(one, huge), Ratio.from_big(huge, one))
@@ -131,18 +129,10 @@ fn finish_many_lists() {
   for limit in 0..lists { _ = draw_floats(edit bits, :normal, 5, above: Ratio(limit)) }
 }
 
-data Broken { byte: u8, is_trickle: Bool }
-
-Broken is Source {
-  fn next_bytes(edit self, wanted: Size) -> List<u8> {
-    List.filled(if @is_trickle { 1 } else { wanted }, @byte)
-  }
-}
-
 type StuckCall = normal | list | comparison | exponential
 
-fn find_it_stuck(call: StuckCall, is_trickle: Bool) {
-  var bits = bits_from(Broken { byte: if call is :exponential { 255 } else { 0 }, is_trickle })
+fn find_it_stuck<S: Source + Owned>(call: StuckCall, take source: S) {
+  var bits = bits_from(source)
   var twins = bits_of([0b01_01_0000])
   var x = exponential(edit twins), y = exponential(edit twins)
   match call {
@@ -177,8 +167,9 @@ fn main() {
   ]
 
   for call in StuckCall.all {
-    verdicts.push(is_quick("a stuck {call}", () => find_it_stuck(call, is_trickle: false), 1s))
-    verdicts.push(is_quick("a byte at a time", () => find_it_stuck(call, is_trickle: true), 5s))
+    source = Broken { byte: if call is :exponential { 255 } else { 0 } }
+    verdicts.push(is_quick("a stuck {call}", () => find_it_stuck(call, source), 1s))
+    verdicts.push(is_quick("a byte at a time", () => find_it_stuck(call, Trickle { source }), 5s))
   }
 
   if verdicts.has(false) { fail TooSlow {} }

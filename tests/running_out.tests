@@ -3,6 +3,7 @@ import ../exactrandom {
   Bits, Curve, Ratio, Scale, Scaled, Source, bits_from, bits_of, draw_floats, exponential, normal,
   normal_within, scaled_exponential_within,
 }
+import ./helpers/sources { Recording, Spent }
 
 type Call =
   | exponential
@@ -97,28 +98,17 @@ test "bits that come a byte at a time, after each failure, give the same answers
   }
 }
 
-data Trickle { bytes: List<u8> }
-
-Trickle is Source {
-  fn next_bytes(edit self, _wanted: Size) -> List<u8> { [@bytes.remove(0)] }
-}
-
 test "every call goes back to its source for as long as it needs bits" (
   seed: Int,
   steps: List<Step>,
 ) {
   bytes = random.new(seed).bytes(300 * steps.size)
-  var supplied = Session(bits_of(bytes)), refilled = Session(bits_from(Trickle { bytes }))
+  var supplied = Session(bits_of(bytes))
+  var refilled = Session(bits_from(Recording { lists: bytes.map(byte => [byte]) }))
   for step in steps {
     expect refilled.answer(step) == supplied.answer(step)
     expect refilled.bits.used() == supplied.bits.used()
   }
-}
-
-data Bursts { lists: List<List<u8>> }
-
-Bursts is Source {
-  fn next_bytes(edit self, _wanted: Size) -> List<u8> { @lists.remove(0) }
 }
 
 fn Session.discard(edit self, count: Size) {
@@ -141,7 +131,7 @@ test "every call reports a stuck source where it would have run out, and keeps j
   between: Step,
 ) {
   (run, rest) = (List.filled(4096, byte), random.new(seed).bytes(2000))
-  var broken = Session(bits_from(Bursts { lists: [run, rest] })), starved = Session(bits_of(run))
+  var broken = Session(bits_from(Recording { lists: [run, rest] })), starved = Session(bits_of(run))
   broken.discard(8 * run.size - left)
   starved.discard(8 * run.size - left)
 
@@ -156,14 +146,6 @@ test "every call reports a stuck source where it would have run out, and keeps j
   starved.bits.feed(rest)
   for later in [between, step] {
     expect broken.answer(later) == starved.answer(later) and broken.state() == starved.state()
-  }
-}
-
-data Spent {}
-
-Spent is Source {
-  fn next_bytes(edit self, _wanted: Size) -> List<u8> fails exactrandom.OutOfBits {
-    fail exactrandom.OutOfBits {}
   }
 }
 

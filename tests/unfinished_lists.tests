@@ -2,9 +2,10 @@
 
 import random
 import ../exactrandom {
-  BadRange, Bits, NoSource, OutOfBits, Ratio, Scale, Source, bits_from, bits_of, draw_floats,
-  exponential, normal, normal_within,
+  BadRange, Bits, NoSource, OutOfBits, Ratio, Scale, bits_from, bits_of, draw_floats, exponential,
+  normal, normal_within,
 }
+import ./helpers/sources { Flaky, Unplugged }
 import ./lists { any_request }
 import ./request { Request }
 
@@ -25,21 +26,10 @@ test "a list that's fed a byte at a time is the one that it would have been" (se
   }
 }
 
-data Unplugged {}
-data Flaky { bytes: List<u8>, calls: Int = 0 }
-
-Flaky is Source {
-  fn next_bytes(edit self, _wanted: Size) -> List<u8> fails Unplugged {
-    @calls += 1
-    if @calls % 2 == 0 { fail Unplugged {} }
-    [@bytes.remove(0)]
-  }
-}
-
 test "a source's failure reaches the caller, and the list then goes on" {
   request = Request { curve: each(exactrandom.Curve.all), count: 300 }
   bytes = random.new(1).bytes(5000)
-  var whole = bits_of(bytes), flaky = bits_from(Flaky { bytes }), failures = 0
+  var whole = bits_of(bytes), flaky = bits_from(Flaky { bytes, outages: bytes.size }), failures = 0
   loop {
     list = request.by_call(edit flaky) catch Unplugged(_) {
       failures += 1
