@@ -1,3 +1,4 @@
+import ./tests/helpers/rigged { below_a_half }
 import ./tests/helpers/sources { Broken, Flaky, Recording, SystemRandom, Unplugged }
 
 test "bytes that are fed follow those that are left" {
@@ -108,8 +109,7 @@ fn is_called_stuck<E>(call: fn() fails OutOfBits | E) -> Bool fails E {
 
 test "a source of endless zeros or ones is reported as stuck" {
   var zeros = bits_from(Broken { byte: 0 }), ones = bits_from(Broken { byte: 255 })
-  var twins = bits_of([0b01_01_0000])
-  var x = exponential(edit twins), y = exponential(edit twins)
+  var x = below_a_half(), y = below_a_half()
   expect is_called_stuck(() => { _ = normal(edit zeros) })
   expect is_called_stuck(() => { _ = draw_floats(edit zeros, :normal, 10) })
   expect is_called_stuck(() => { _ = x.is_less_than(edit zeros, edit y) })
@@ -167,9 +167,9 @@ fn any_runs(edit rng: random.Rng) -> List<u8> {
 test "a source is stuck just when its own last 4,096 bytes since any report are the same" (
   seed: Int,
 ) {
-  var rng = random.new(seed), first = bits_of([0b01_000000])
+  var rng = random.new(seed)
   lists = List.filled_by(12, _ => any_runs(edit rng))
-  var bits = bits_from(Recording { lists }), x = exponential(edit first)
+  var bits = bits_from(Recording { lists }), x = below_a_half()
   var asked = 0, counted = List<u8>(), held = List<u8>()
   while asked < lists.size {
     fed = any_runs(edit rng)

@@ -1,4 +1,5 @@
 import bytes as memory
+import ./tests/helpers/rigged { pack }
 
 test "an exponential number, worked by hand" {
   // Three 1s reject three candidates. The next starts with a 0, and a 1 then ends its run at once.
@@ -23,16 +24,9 @@ test "a normal number can be 40 deviations out, where the density is too small f
   // The bits choose k = 40, pass its 40 × 39 trials and the fraction's 41, and then choose the
   // sign.
   script = "1".repeat(40) + "01" + "1".repeat(40 * 39) + "10" + "1".repeat(39) + "0" + "1"
-  var bits = bits_of(bytes_from(script))
+  var bits = bits_of(pack(script.bytes.map(digit => Int(digit - '0'))))
   x = normal(edit bits)
   expect x.is_negative() and x.integer_part() == 40 and bits.used() == script.size
-}
-
-// Packs a string of 0s and 1s, and pads it with 0s.
-fn bytes_from(script: Str) -> List<u8> {
-  var bytes = List.filled(script.size.ceil_div(8), u8(0))
-  for i, bit in script.bytes { bytes[i / 8] |= (bit - '0') << (7 - i % 8) }
-  bytes
 }
 
 test "fixed bytes of all zeros or all ones run out, and give no sample" {

@@ -7,6 +7,7 @@ import exactrandom {
   normal, normal_within,
 }
 import random
+import ../tests/helpers/rigged { below_a_half }
 import ../tests/helpers/sources { Broken, Trickle }
 
 data TooSlow {}
@@ -133,8 +134,7 @@ type StuckCall = normal | list | comparison | exponential
 
 fn find_it_stuck<S: Source + Owned>(call: StuckCall, take source: S) {
   var bits = bits_from(source)
-  var twins = bits_of([0b01_01_0000])
-  var x = exponential(edit twins), y = exponential(edit twins)
+  var x = below_a_half(), y = below_a_half()
   match call {
     :normal => _ = normal(edit bits)
     :list => _ = draw_floats(edit bits, :normal, 10)

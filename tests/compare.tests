@@ -1,5 +1,6 @@
 import random
 import ../exactrandom { Ratio, bits_of, exponential }
+import ./helpers/rigged { below_a_half }
 import ./reference { Fraction, Line, any_bits, any_line, any_sample, without_last_digit }
 
 // Whether each on the left is below each on the right, or none if that depends on which.
@@ -88,8 +89,8 @@ test "a sample that follows one third for as long as the bits last gets no answe
 }
 
 test "two samples with the same digits for as long as the bits last get no answer" {
-  var bits = bits_of([u8(0b01_01_0000)] + List.filled(100, u8(0b1100_1111)))
-  var x = exponential(edit bits), y = exponential(edit bits)
+  var bits = bits_of([u8(0)] + List.filled(100, u8(0b1100_1111)))
+  var x = below_a_half(), y = below_a_half()
   expect x.is_less_than(edit bits, edit y) fails exactrandom.OutOfBits { is_stuck: false }
   bits.feed([0b0100_0000])
   expect x.is_less_than(edit bits, edit y)

@@ -4,6 +4,7 @@ import random
 import ../exactrandom {
   Bits, Ratio, Sample, Scale, bits_from, exponential, exponential_within, normal, normal_within,
 }
+import ./helpers/rigged { below_a_half }
 import ./reference { Fraction, any_limits, fraction }
 
 const draws = 1_000_000
@@ -67,9 +68,8 @@ test "starved draws fit their curve, and leave fair bits for the calls that come
   while counts.sum() < draws / 10 {
     bits.feed(rng.bytes(1))
     var x = normal(edit bits) catch exactrandom.OutOfBits(_) {
-      var own = exactrandom.bits_of([0b01_000000])
       bits.feed(rng.bytes(1))
-      digits[exponential(edit own).digit(edit bits, 1)] += 1
+      digits[below_a_half().digit(edit bits, 1)] += 1
       continue
     }
 

@@ -5,6 +5,7 @@ import ../exactrandom {
   Bits, NoSource, OutOfBits, Ratio, Sample, Scale, bits_of, exponential, exponential_within, normal,
   normal_within, scaled_normal_within,
 }
+import ./helpers/rigged { below_a_half, pack, unpack }
 
 // No two of these share their bits, though some cover the same numbers.
 type Draw =
@@ -47,17 +48,11 @@ fn draw(kind: Draw, edit bits: Bits<NoSource>) -> Sample? {
   sample
 }
 
-// It has one digit, and comes from bits of its own.
-fn earlier_sample() -> Sample {
-  var bits = bits_of([0b01_000000])
-  exponential(edit bits)
-}
-
 test "a draw that may have run out doesn't bias another sample's next digit" {
   kind = each(Draw.exponential, Draw.normal, Draw.normal_above_10)
   var ones = 0
   for pair in 0..1 << 16 {
-    var x = earlier_sample(), bits = bits_of([u8(pair / 256)])
+    var x = below_a_half(), bits = bits_of([u8(pair / 256)])
     _ = draw(kind, edit bits)
     bits.feed([u8(pair % 256)])
     ones += x.digit(edit bits, 1)
@@ -90,9 +85,7 @@ fn Model.sample(edit self, kind: Draw) -> Text? {
   edit taken = @unfinished.get_or_insert(kind, [])
   while not @unused.is_empty() {
     taken.push(@unused.remove(0))
-    var bytes = List.filled(taken.size.ceil_div(8), u8(0))
-    for i, bit in taken { bytes[i / 8] |= u8(bit) << (7 - i % 8) }
-    var bits = bits_of(bytes)
+    var bits = bits_of(pack(taken))
     if draw(kind, edit bits) is some(x) and bits.used() <= taken.size {
       @used += taken.size
       taken.clear()
@@ -105,14 +98,14 @@ fn Model.sample(edit self, kind: Draw) -> Text? {
 
 test "however calls are mixed, each bit goes to one of them, and no draw is given up" (seed: Int) {
   var rng = random.new(seed), model = Model {}
-  var bits = bits_of([]), x = earlier_sample()
+  var bits = bits_of([]), x = below_a_half()
   kinds = each(2, Draw.all.size)
   for _ in 0..200 {
     match rng.below(4) {
       0 => {
         bytes = rng.bytes(rng.below(4))
         bits.feed(bytes)
-        for i in 0..8 * bytes.size { model.unused.push((bytes[i / 8] >> (7 - i % 8)) & 1) }
+        model.unused += unpack(bytes)
       }
       1 if model.unused.is_empty() => expect x.digit(edit bits, x.digit_count()) fails OutOfBits {
         is_stuck: false,

@@ -3,6 +3,7 @@ import ../exactrandom {
   Bits, Curve, Ratio, Scale, Scaled, Source, bits_from, bits_of, draw_floats, exponential, normal,
   normal_within, scaled_exponential_within,
 }
+import ./helpers/rigged { below_a_half, discard }
 import ./helpers/sources { Recording, Spent }
 
 type Call =
@@ -28,9 +29,7 @@ type Session<S: Source + Owned> { bits: Bits<S>, x: Scaled, y: Scaled }
 fn scale() -> Scale { Scale(Ratio(-7, 3), offset: Ratio(1, 10)) }
 
 fn Session.new(take bits: Bits<S>) -> Session<S> {
-  var first = bits_of([0b01_01_0000])
-  x = exponential(edit first).scaled(scale())
-  Session { bits, x, y: exponential(edit first).scaled(scale()) }
+  Session { bits, x: below_a_half().scaled(scale()), y: below_a_half().scaled(scale()) }
 }
 
 fn Session.answer(edit self, step: Step) -> Text {
@@ -111,12 +110,6 @@ test "every call goes back to its source for as long as it needs bits" (
   }
 }
 
-fn Session.discard(edit self, count: Size) {
-  var own = bits_of([0b01_000000])
-  var spare = exponential(edit own)
-  spare.refine(edit @bits, spare.digit_count() + count)
-}
-
 fn Session.outcome(edit self, step: Step) -> Text {
   @answer(step) catch exactrandom.OutOfBits(e) { "{e}" }
 }
@@ -132,8 +125,8 @@ test "every call reports a stuck source where it would have run out, and keeps j
 ) {
   (run, rest) = (List.filled(4096, byte), random.new(seed).bytes(2000))
   var broken = Session(bits_from(Recording { lists: [run, rest] })), starved = Session(bits_of(run))
-  broken.discard(8 * run.size - left)
-  starved.discard(8 * run.size - left)
+  discard(edit broken.bits, 8 * run.size - left)
+  discard(edit starved.bits, 8 * run.size - left)
 
   (outcome, expected) = (broken.outcome(step), starved.outcome(step))
   expect broken.state() == starved.state()

@@ -5,6 +5,7 @@ import ../exactrandom {
   BadRange, Bits, NoSource, OutOfBits, Ratio, Scale, bits_from, bits_of, draw_floats, exponential,
   normal, normal_within,
 }
+import ./helpers/rigged { discard, pack, unpack }
 import ./helpers/sources { Flaky, Unplugged }
 import ./lists { any_request }
 import ./request { Request }
@@ -110,15 +111,13 @@ fn Call.answer(self, edit bits: Bits<NoSource>, way: Way) -> Text? {
   }
 }
 
-// Takes up to `most` bits, and says how many there were.
-fn discard(edit bits: Bits<NoSource>, most: Size) -> Size {
-  var own = bits_of([0b01_000000])
-  var x = exponential(edit own)
-  for done in 0..most {
-    _ = x.digit(edit bits, done + 1) catch OutOfBits(_) { return done }
+// Takes all the bits that are left, and says how many there were.
+fn drain(edit bits: Bits<NoSource>) -> Size {
+  var count: Size = 0
+  loop {
+    discard(edit bits, 1) catch OutOfBits(_) { return count }
+    count += 1
   }
-
-  most
 }
 
 // Keeps each bit in just one list: that of the unused bits, or that of an unfinished call.
@@ -131,17 +130,12 @@ fn Model.answer(edit self, call: Call) -> Text? {
   earlier = @unfinished.swap_remove(call) else Begun {}
   offered = earlier.taken + @unused
   padding = (-offered.size).floor_mod(8)
-  var bytes = List.filled(offered.size.ceil_div(8), u8(0))
-  for i, bit in offered {
-    bytes[(padding + i) / 8] |= u8(bit) << (7 - (padding + i) % 8)
-  }
-
-  var bits = bits_of(bytes)
-  _ = discard(edit bits, padding)
+  var bits = bits_of(pack(List.filled(padding, 0) + offered))
+  discard(edit bits, padding)
 
   answer = call.answer(edit bits, :by_loop)
   used = bits.used() - padding
-  taken = offered.size - discard(edit bits, offered.size)
+  taken = offered.size - drain(edit bits)
   if answer is none { @unfinished[call] = Begun { taken: offered[..taken], used } }
   @unused = offered[taken..]
   @used += used - earlier.used
@@ -156,7 +150,7 @@ test "however lists and single draws are mixed, each gets bits of its own, and n
   for _ in 0..100 {
     bytes = rng.bytes(rng.below(1 << rng.below(5)))
     bits.feed(bytes)
-    for i in 0..8 * bytes.size { model.unused.push((bytes[i / 8] >> (7 - i % 8)) & 1) }
+    model.unused += unpack(bytes)
     call = Call.all[rng.below(kinds)]
     way: Way = if rng.chance(0.5) { :by_call } else { :by_reworded_call }
     expect call.answer(edit bits, way) == model.answer(call)
