@@ -3,7 +3,7 @@
 
 import exactrandom { Curve, Ratio, Scale, bits_from }
 import random
-import ../tests/request { Request }
+import ../tests/helpers/request { Request }
 
 data ListsDiffer {}
 

@@ -1,7 +1,7 @@
 import random
 import ../exactrandom { Ratio, bits_of, exponential }
+import ./helpers/reference { Fraction, Line, any_bits, any_line, any_sample, without_last_digit }
 import ./helpers/rigged { below_a_half }
-import ./reference { Fraction, Line, any_bits, any_line, any_sample, without_last_digit }
 
 // Whether each on the left is below each on the right, or none if that depends on which.
 fn agreed_less(left: [Fraction], right: [Fraction]) -> Bool? {

@@ -1,11 +1,10 @@
 // The seeds are fixed, so these tests never fail by chance.
 
 import random
-import ../exactrandom {
-  Bits, Ratio, Sample, Scale, bits_from, exponential, exponential_within, normal, normal_within,
-}
+import ../exactrandom { Curve, Ratio, Scale, bits_from, exponential, normal, normal_within }
+import ./helpers/reference { Fraction, any_limits, fraction }
+import ./helpers/request { draw_within }
 import ./helpers/rigged { below_a_half }
-import ./reference { Fraction, any_limits, fraction }
 
 const draws = 1_000_000
 
@@ -85,8 +84,6 @@ test "starved draws fit their curve, and leave fair bits for the calls that come
   expect_fit(digits, bin => 1.0 - F64(bin) / 2.0)
 }
 
-type Curve = exponential | normal
-
 // A row of equal bins. If it's open, then the last bin has no upper end.
 data Bins { curve: Curve, lower: Fraction, length: Fraction, is_open: Bool = false }
 
@@ -106,13 +103,6 @@ fn Bins.area_from(self, bin: Int) -> F64 {
   }
 
   area
-}
-
-fn Curve.draw(self, edit bits: Bits<random.Rng>, lower: Ratio, upper: Ratio?) -> Sample {
-  match self {
-    :exponential => exponential_within(edit bits, lower, upper)
-    :normal => normal_within(edit bits, lower, upper)
-  }
 }
 
 test "samples fit their curve across a range, wherever it lies" {
@@ -142,7 +132,7 @@ test "samples fit their curve across a range, wherever it lies" {
     .then(Scale(Ratio.from_big(bins.length.bottom.mul_int(bin_count), bins.length.top)))
   var bits = bits_from(random.new(5)), counts = [0; bin_count]
   for _ in 0..draws / 10 {
-    bin = bins.curve.draw(edit bits, lower, upper).scaled(to_bin).to_int(edit bits, :floor)
+    bin = draw_within(edit bits, bins.curve, lower, upper).scaled(to_bin).to_int(edit bits, :floor)
     counts[if bins.is_open { min(bin, bin_count - 1) } else { bin }] += 1
   }
 
@@ -193,7 +183,7 @@ test "so does one that's just on either side of where the sampler changes its me
     for eighths in 1..=17 {
       limits = (lower.ratio(), lower.plus(fraction(125 * eighths - 1, 1000, -power)).ratio())
       before = bits.used()
-      for _ in 0..100 { _ = curve.draw(edit bits, limits.0, limits.1) }
+      for _ in 0..100 { _ = draw_within(edit bits, curve, limits.0, limits.1) }
       expect bits.used() - before < 300 * 100
     }
   }

@@ -2,8 +2,8 @@
 
 import random
 import ../exactrandom { Bits, Curve, Ratio, Scale, bits_from, bits_of, draw_floats, normal }
-import ./reference { any_bits, any_limits, any_line }
-import ./request { Request }
+import ./helpers/reference { any_bits }
+import ./helpers/request { any_request }
 
 fn seeded() -> Bits<random.Rng> { bits_from(random.new(2027)) }
 
@@ -95,23 +95,6 @@ test "a bad range is refused before any bit is taken, whatever the count" {
     above: Ratio(0),
   ) fails :no_chance
   expect bits.used() == 0
-}
-
-// Its floats may be subnormal, zeros of either sign or infinite, and its range may be refused.
-pub fn any_request(edit rng: random.Rng) -> Request {
-  (lower, upper) = any_limits(edit rng)
-  Request {
-    curve: Curve.all[rng.below(2)],
-    count: rng.below(4),
-    scale: match rng.below(4) {
-      0 => none
-      1 => Scale(Ratio(1))
-      else => any_line(edit rng).scale()
-    },
-    above: if rng.chance(0.4) { lower } else { none },
-    below: if rng.chance(0.4) { upper } else { none },
-    mode: Round.all[rng.below(Round.all.size)],
-  }
 }
 
 test "any list is the loop's, or is refused as the loop's first draw is" (seed: Int) {

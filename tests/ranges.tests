@@ -4,13 +4,12 @@
 import big { Integer }
 import random
 import ../exactrandom {
-  Bits, Ratio, Sample, Scale, bits_from, bits_of, exponential_within, normal_within,
-  scaled_exponential_within, scaled_normal_within,
+  Bits, Curve, Ratio, Sample, Scale, bits_from, bits_of, scaled_exponential_within,
+  scaled_normal_within,
 }
+import ./helpers/request { draw_within }
 
 const draws = 200_000
-
-type Curve = exponential | normal
 
 // The samples, and the bits that they take from there on.
 type Drawn { samples: List<Sample>, bits: Bits<random.Rng> }
@@ -19,11 +18,7 @@ type Drawn { samples: List<Sample>, bits: Bits<random.Rng> }
 fn Drawn.new(curve: Curve, above: Ratio? = none, below: Ratio? = none) -> Drawn {
   var bits = bits_from(random.new(1)), no_bits = bits_of([])
   samples = List.filled_by(draws, _ => {
-    var x = match curve {
-      :exponential => exponential_within(edit bits, above, below)
-      :normal => normal_within(edit bits, above, below)
-    }
-
+    var x = draw_within(edit bits, curve, above, below)
     if above is some(limit) { expect x.is_above(edit no_bits, limit) }
     if below is some(limit) { expect not x.is_above(edit no_bits, limit) }
     x

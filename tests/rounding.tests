@@ -1,7 +1,9 @@
 import big { Integer }
 import random
 import ../exactrandom { OutOfBits, Ratio, Scale, TooLarge, bits_of, exponential }
-import ./reference { Fraction, Line, any_bits, any_line, any_sample, fraction, without_last_digit }
+import ./helpers/reference {
+  Fraction, Line, any_bits, any_line, any_sample, fraction, without_last_digit,
+}
 
 // Every continuation rounds to the answer, and that wasn't yet so before the last digit was drawn.
 fn expect_just_settled<T: Equal + Owned>(

@@ -5,10 +5,9 @@ import ../exactrandom {
   BadRange, Bits, NoSource, OutOfBits, Ratio, Scale, bits_from, bits_of, draw_floats, exponential,
   normal, normal_within,
 }
+import ./helpers/request { Request, any_request }
 import ./helpers/rigged { discard, pack, unpack }
 import ./helpers/sources { Flaky, Unplugged }
-import ./lists { any_request }
-import ./request { Request }
 
 test "a list that's fed a byte at a time is the one that it would have been" (seed: Int) {
   var rng = random.new(seed)

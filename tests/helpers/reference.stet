@@ -1,8 +1,8 @@
 // Says what a sample could still turn out to be, from its printed digits and big integers alone.
 
 import big { Integer }
+import exactrandom { Bits, NoSource, Ratio, Sample, Scale }
 import random
-import ../exactrandom { Bits, NoSource, Ratio, Sample, Scale }
 
 // Its bottom is positive.
 pub data Fraction { top: Integer, bottom: Integer }

@@ -1,9 +1,11 @@
 // A list of floats, made by the one call or by the loop that a caller would write.
 
 import exactrandom {
-  Bits, Curve, Ratio, Scale, Source, draw_floats, exponential, exponential_within, normal,
+  Bits, Curve, Ratio, Sample, Scale, Source, draw_floats, exponential, exponential_within, normal,
   normal_within, scaled_exponential_within, scaled_normal_within,
 }
+import random
+import ./reference { any_limits, any_line }
 
 pub data Request {
   curve: Curve,
@@ -12,6 +14,23 @@ pub data Request {
   above: Ratio? = none,
   below: Ratio? = none,
   mode: Round = :half_even,
+}
+
+// Its floats may be subnormal, zeros of either sign or infinite, and its range may be refused.
+pub fn any_request(edit rng: random.Rng) -> Request {
+  (lower, upper) = any_limits(edit rng)
+  Request {
+    curve: Curve.all[rng.below(2)],
+    count: rng.below(4),
+    scale: match rng.below(4) {
+      0 => none
+      1 => Scale(Ratio(1))
+      else => any_line(edit rng).scale()
+    },
+    above: if rng.chance(0.4) { lower } else { none },
+    below: if rng.chance(0.4) { upper } else { none },
+    mode: Round.all[rng.below(Round.all.size)],
+  }
 }
 
 // This and `by_loop` give each float's bits, so that the two zeros differ.
@@ -39,9 +58,20 @@ pub fn Request.one_float<S: Source + Owned>(self, edit bits: Bits<S>) -> F64 {
   var x = match (@curve, has_limit) {
     (:exponential, false) => exponential(edit bits)
     (:normal, false) => normal(edit bits)
-    (:exponential, true) => exponential_within(edit bits, @above, @below)
-    (:normal, true) => normal_within(edit bits, @above, @below)
+    (_, true) => draw_within(edit bits, @curve, @above, @below)
   }
 
   x.to_float(edit bits, @mode)
+}
+
+pub fn draw_within<S: Source + Owned>(
+  edit bits: Bits<S>,
+  curve: Curve,
+  above: Ratio?,
+  below: Ratio?,
+) -> Sample {
+  match curve {
+    :exponential => exponential_within(edit bits, above, below)
+    :normal => normal_within(edit bits, above, below)
+  }
 }
