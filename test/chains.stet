@@ -3,23 +3,20 @@
 
 import exactrandom { OutOfBits, Ratio, Scale, bits_from, bits_of, normal, scaled_normal_within }
 import random
+import ../tests/helpers/timer as timers { Timer, timed }
 
 const time_limit = 5s
 
-type Problem = too_slow | wrong_answer
+data WrongAnswer { got: Text }
 
 // Where each step goes: after the steps so far, before the later ones, or straight on the sample.
 type Way = behind | in_front | on_the_sample
 
-fn check_time(start: MonotonicTime) {
-  if Clock.monotonic() - start > time_limit { fail Problem.too_slow }
-}
-
-fn joined(steps: [Scale], is_in_front: Bool, start: MonotonicTime) -> Scale {
+fn joined(steps: [Scale], is_in_front: Bool, timer: Timer) -> Scale {
   var total = Scale(Ratio(1))
   for i, step in steps {
     total = if is_in_front { steps[steps.size - 1 - i].then(total) } else { total.then(step) }
-    check_time(start)
+    timer.check()
   }
 
   total
@@ -27,28 +24,27 @@ fn joined(steps: [Scale], is_in_front: Bool, start: MonotonicTime) -> Scale {
 
 // The float that the steps take one normal to, and how many bits that uses.
 fn outcome(name: Str, steps: [Scale], way: Way) -> (F64, Int) {
-  Console.print("{name}, {way}")
-  start = Clock.monotonic()
-  var bits = bits_from(random.new(2027))
-  var x = normal(edit bits).scaled(Scale(Ratio(1)))
-  if way is :on_the_sample {
-    for step in steps {
-      x = x.scaled(step)
-      check_time(start)
+  timed("{name}, {way}", time_limit, timer => {
+    var bits = bits_from(random.new(2027))
+    var x = normal(edit bits).scaled(Scale(Ratio(1)))
+    if way is :on_the_sample {
+      for step in steps {
+        x = x.scaled(step)
+        timer.check()
+      }
+    } else {
+      x = x.scaled(joined(steps, way is :in_front, timer))
     }
-  } else {
-    x = x.scaled(joined(steps, way is :in_front, start))
-  }
 
-  float = x.to_float(edit bits)
-  check_time(start)
-  Console.print("  {float} from {bits.used()} bits, in {Clock.monotonic() - start}")
-  (float, bits.used())
+    float = x.to_float(edit bits)
+    (float, bits.used())
+  })
 }
 
 fn check(name: Str, steps: [Scale], expected: (F64, Int)) {
   for way in Way.all {
-    if outcome(name, steps, way) != expected { fail Problem.wrong_answer }
+    got = outcome(name, steps, way)
+    if got != expected { fail WrongAnswer { got: "{got}" } }
   }
 }
 
@@ -57,14 +53,17 @@ fn check_undoing() {
   check("there and back", steps, (0.6906416352942183, 58))
 
   // The chain is a factor of 1, so a draw with that factor finishes one that ran out under it.
-  (chain, one) = (joined(steps, false, Clock.monotonic()), Scale(Ratio(1)))
+  chain = timed("there and back, by itself", time_limit, timer => joined(steps, false, timer))
+  one = Scale(Ratio(1))
   rest = random.new(1).bytes(100)
   var bits = bits_of([0xff]), whole = bits_of([u8(0xff)] + rest)
   _ = scaled_normal_within(edit bits, chain, above: Ratio(10)) catch OutOfBits(_) {}
   bits.feed(rest)
   x = scaled_normal_within(edit bits, one, above: Ratio(10))
   y = scaled_normal_within(edit whole, one, above: Ratio(10))
-  if x.bounds() != y.bounds() or bits.used() != whole.used() { fail Problem.wrong_answer }
+  if x.bounds() != y.bounds() or bits.used() != whole.used() {
+    fail WrongAnswer { got: "{x.sample}" }
+  }
 }
 
 type Number = zero | ratio | float
@@ -86,7 +85,7 @@ fn check_generated_chains() {
       name = "{factor} factors and {offset} offsets"
       steps = List.filled_by(6000, _ => Scale(factor.any(edit rng), offset.any(edit rng)))
       outcomes = Way.all.map(way => outcome(name, steps, way))
-      if outcomes.any(other => other != outcomes[0]) { fail Problem.wrong_answer }
+      if outcomes.any(other => other != outcomes[0]) { fail WrongAnswer { got: "{outcomes}" } }
     }
   }
 }

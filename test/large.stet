@@ -1,5 +1,5 @@
 // Makes each kind of call at a size where it takes a moment if its time grows with its input, and
-// most of a minute if it grows with the square.
+// most of a minute if it grows with the square. Chains of scales are in chains.stet.
 
 import big { Integer }
 import exactrandom {
@@ -9,16 +9,9 @@ import exactrandom {
 import random
 import ../tests/helpers/rigged { below_a_half }
 import ../tests/helpers/sources { Broken, Trickle }
+import ../tests/helpers/timer { timed }
 
-data TooSlow {}
-
-fn is_quick<E>(name: Str, call: fn() fails E, time_limit: Duration = 10s) -> Bool fails E {
-  start = Clock.monotonic()
-  call()
-  elapsed = Clock.monotonic() - start
-  Console.print("{name}: {elapsed}")
-  elapsed < time_limit
-}
+const time_limit = 10s
 
 fn trickle(seed: Int) -> Bits<Trickle<random.Rng>> {
   bits_from(Trickle { source: random.new(seed) })
@@ -61,12 +54,6 @@ fn compare_and_round_a_long_sample() {
 fn round_to_many_places() {
   var bits = trickle(1)
   _ = normal(edit bits).to_decimal(edit bits, 200_000)
-}
-
-fn join_many_scales() {
-  step = Scale.from_floats(0.9, offset: 0.1)
-  var scale = step
-  for _ in 0..2500 { scale = scale.then(step) }
 }
 
 fn draw_from_a_tail() {
@@ -150,27 +137,22 @@ fn find_it_stuck<S: Source + Owned>(call: StuckCall, take source: S) {
 fn thirds() -> Scale { Scale(Ratio(1, 3), offset: Ratio(1, 7)) }
 
 fn main() {
-  var verdicts: List<Bool> = [
-    is_quick("topping up a large supply", top_up_a_large_supply),
-    is_quick("reading a long sample", read_a_long_sample),
-    is_quick("a long sample's bounds", bound_a_long_sample),
-    is_quick("comparing and rounding a long sample", compare_and_round_a_long_sample),
-    is_quick("rounding to many places", round_to_many_places),
-    is_quick("joining many scales", join_many_scales),
-    is_quick("a million draws from a tail", draw_from_a_tail),
-    is_quick("a million draws with new limits", draw_with_new_limits),
-    is_quick("drawing between long limits", draw_between_long_limits),
-    is_quick("finishing many ranges from a large supply", finish_many_ranges),
-    is_quick("a list of ten million", draw_a_long_list),
-    is_quick("a long list that keeps running out", keep_repeating_a_long_list),
-    is_quick("finishing many lists", finish_many_lists),
-  ]
+  timed("topping up a large supply", time_limit, _ => top_up_a_large_supply())
+  timed("reading a long sample", time_limit, _ => read_a_long_sample())
+  timed("a long sample's bounds", time_limit, _ => bound_a_long_sample())
+  timed("comparing and rounding a long sample", time_limit, _ => compare_and_round_a_long_sample())
+  timed("rounding to many places", time_limit, _ => round_to_many_places())
+  timed("a million draws from a tail", time_limit, _ => draw_from_a_tail())
+  timed("a million draws with new limits", time_limit, _ => draw_with_new_limits())
+  timed("drawing between long limits", time_limit, _ => draw_between_long_limits())
+  timed("finishing many ranges from a large supply", time_limit, _ => finish_many_ranges())
+  timed("a list of ten million", time_limit, _ => draw_a_long_list())
+  timed("a long list that keeps running out", time_limit, _ => keep_repeating_a_long_list())
+  timed("finishing many lists", time_limit, _ => finish_many_lists())
 
   for call in StuckCall.all {
     source = Broken { byte: if call is :exponential { 255 } else { 0 } }
-    verdicts.push(is_quick("a stuck {call}", () => find_it_stuck(call, source), 1s))
-    verdicts.push(is_quick("a byte at a time", () => find_it_stuck(call, Trickle { source }), 5s))
+    timed("a stuck {call}", 1s, _ => find_it_stuck(call, source))
+    timed("a stuck {call}, a byte at a time", 5s, _ => find_it_stuck(call, Trickle { source }))
   }
-
-  if verdicts.has(false) { fail TooSlow {} }
 }
