@@ -152,6 +152,7 @@ proof fn one_float_comes_from_its_range(request: ListRequest, float: F64, bits: 
     }.negated_if(x.is_negative())
 
     the_middle_is_a_continuation(x)
+    prove Format.f64.rounds(request.affine().at(middle), float.bits(), request.mode)
     prove every cut in 0..=bits.size {
       every drawn: Digits {
         if request.allows(drawn) and x.extends(drawn, bits[cut..]) {
