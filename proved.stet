@@ -152,7 +152,6 @@ proof fn one_float_comes_from_its_range(request: ListRequest, float: F64, bits: 
     }.negated_if(x.is_negative())
 
     the_middle_is_a_continuation(x)
-    prove Format.f64.rounds(request.affine().at(middle), float.bits(), request.mode)
     prove every cut in 0..=bits.size {
       every drawn: Digits {
         if request.allows(drawn) and x.extends(drawn, bits[cut..]) {
@@ -161,7 +160,20 @@ proof fn one_float_comes_from_its_range(request: ListRequest, float: F64, bits: 
       }
     } by {
       extending_narrows(drawn, x, bits[cut..], middle)
-      if request.draw is :within(range) { scale.lies_between(range.affine, drawn, middle) }
+      a_continuation_is_in_range(request, float, drawn, middle)
     }
   }
+}
+
+proof fn a_continuation_is_in_range(
+  request: ListRequest,
+  float: F64,
+  drawn: Digits,
+  value: Fraction,
+) {
+  require request.allows(drawn), drawn.may_be(value)
+  require Format.f64.rounds(request.affine().at(value), float.bits(), request.mode)
+  claim rounds_from_range(request, float)
+
+  if request.draw is :within(range) { scale.lies_between(range.affine, drawn, value) }
 }
