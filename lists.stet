@@ -100,12 +100,14 @@ fn Bits.finish_list(edit self, request: ListRequest) -> List<F64> {
   var progress = @unfinished.resume(request)
   spec (first, dealt) = (progress.stage(), progress.dealt)
   @fill(request, edit progress) catch e {
+    // The bits that it had, and then those that were taken, lead to what it's keeping.
     proof list_request.advancing(request, first, progress.stage(), dealt, @tape, old @tape)
     progress.dealt = proof_only(dealt + @tape.taken_since(old @tape))
     @unfinished.suspend(request, progress)
     fail e
   }
 
+  // Here they lead to the whole list.
   proof list_request.advancing(request, first, progress.stage(), dealt, @tape, old @tape)
   progress.floats
 }
@@ -134,7 +136,6 @@ fn Bits.fill(edit self, request: ListRequest, edit progress: Progress) {
   // they get their own copy of the loop, in which those choices are constants.
   if request.draw is :plain(curve) and request.scale is none {
     plain = ListRequest { ..request, draw: :plain(curve), scale: none }
-    prove identical(plain, request)
     prove @advanced(plain, (old progress).stage(), progress.stage(), old self)
     @add_floats(plain, edit progress)
   } else {
@@ -168,6 +169,7 @@ inline fn Bits.add_floats(edit self, request: ListRequest, edit progress: Progre
   while progress.floats.size < request.count {
     room = progress.make_room(request.count)
     while progress.floats.size < room {
+      // Only a failure leaves a float half made.
       invariant progress.is_between_floats()
         and @advanced(request, first, progress.stage(), old self)
 

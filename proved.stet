@@ -138,19 +138,18 @@ proof fn one_float_comes_from_its_range(request: ListRequest, float: F64, bits: 
   require request.gives_one(float, bits)
   claim rounds_from_range(request, float)
 
-  unfold request.gives_one(float, bits)
   prove every x: Digits {
     if request.samples(x, bits)
         and floats.surely_rounds_to(x, request.affine(), :f64, float.bits(), request.mode) {
       rounds_from_range(request, float)
     }
   } by {
-    unfold request.samples(x, bits)
     spec middle = Fraction {
       top: 2 * x.prefix().value() + 1,
       bottom: 2 * (1 << x.count()),
     }.negated_if(x.is_negative())
 
+    // The middle of the sample is the number that's wanted.
     the_middle_is_a_continuation(x)
     prove every cut in 0..=bits.size {
       every drawn: Digits {
