@@ -140,8 +140,6 @@ fn Bits.finish_sample(edit self, draw: Draw) -> Digits {
   claim if succeeds and draw is :within(asked) { asked.encloses(result) }
   claim if fails { @is_keeping(draw, old self) and @tape.remaining() == 0 }
 
-  // It's seldom needed, and a copy in each caller would slow the usual draw.
-  hint.no_inline()
   var kept = @unfinished.exchange(draw, Tape.new([]))
   @draw_after(edit kept, draw) catch e {
     _ = @unfinished.exchange(draw, kept)

@@ -4,7 +4,6 @@ pub module
 
 part bits, lists, ranges, scaled, sources
 
-import hint
 import random
 import ./core/binary { bits_in }
 import ./core/compare
