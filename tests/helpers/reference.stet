@@ -39,8 +39,19 @@ pub data Line { factor: Fraction = fraction(1), offset: Fraction = fraction(0) }
 
 pub fn Line.scale(self) -> Scale { Scale(@factor.ratio(), @offset.ratio()) }
 
+pub fn is_binary(digits: Str) -> Bool { digits.bytes.all(digit => digit is '0' | '1') }
+
+// Whether it's written as a sample prints itself.
+pub fn is_printed(digits: Str) -> Bool {
+  (integer, some(rest)) = digits.trim_prefix("-").cut('.') else return false
+  places = rest.strip_suffix("…") else return false
+  not integer.is_empty() and is_binary(integer) and is_binary(places)
+}
+
 // Scales the number that begins with these digits, such as "-1.01…", and ends with `rest`.
 pub fn Line.at(self, digits: Str, rest: Str) -> Fraction {
+  require is_printed(digits), is_binary(rest)
+
   all = digits.trim_suffix("…") + rest
   point = all.find('.') else panic("a sample is printed with a point")
   top = Integer.parse_radix(all.replace(".", ""), 2, all.size) else panic("it's printed in binary")
@@ -54,10 +65,16 @@ pub fn Line.at(self, digits: Str, rest: Str) -> Fraction {
 // Two continuations that are nearer to the ends than any boundary in these tests is. Comparing and
 // rounding keep order, so if these two agree, then all do.
 pub fn Line.extremes(self, digits: Str) -> List<Fraction> {
+  require is_printed(digits)
+
   [@at(digits, "0".repeat(3000) + "1"), @at(digits, "1".repeat(3000))]
 }
 
-pub fn without_last_digit(digits: Str) -> Text { digits[..digits.size - "0…".size] + "…" }
+pub fn without_last_digit(digits: Str) -> Text {
+  require is_printed(digits)
+
+  digits[..digits.size - "0…".size] + "…"
+}
 
 // A fraction that isn't zero. It may be simple, like a float, or beyond the range of floats.
 pub fn any_fraction(edit rng: random.Rng) -> Fraction {
